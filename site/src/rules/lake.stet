@@ -1,0 +1,75 @@
+// Fills a basin until it overflows.
+import ./flooding { Step, rise, trace_spillway }
+import ./surface { Cell, Height, Surface }
+
+// A cell under a lake. Its sill is the level at which its water joins up with the source's, so
+// drawing the lake down from the source can't drain this cell any lower.
+pub data Bed { cell: Cell, sill: Height }
+
+// The overflow leaves by the spillway, which runs from the outlet to the edge of the map. If the
+// source holds no water, the bed is empty and the spillway starts at the source.
+pub data Lake { level: Height, bed: List<Bed>, spillway: List<Cell> } where spillway.size > 0
+
+pub fn Lake.outlet(self) -> Cell { @spillway[0] }
+
+pub fn Lake.covers(self, cell: Cell) -> Bool { @bed.any(bed => bed.cell == cell) }
+
+// Pours water on the source until some of it runs off the map.
+pub fn pour(surface: Surface, source: Cell) -> Lake {
+  require surface.has(source)
+
+  // The lake stands exactly as high as its outlet, from which water can leave without climbing.
+  claim surface.is_way_out(result.spillway)
+  claim surface.heights[result.outlet()] == result.level
+  claim every cell in result.spillway { surface.heights[cell] <= result.level }
+
+  // The outlet is on the shore of a lake that covers the source.
+  claim if result.bed.is_empty() {
+    result.outlet() == source
+  } else {
+    result.bed[0].cell == source
+      and any bed in result.bed { surface.touches(bed.cell, result.outlet()) }
+  }
+
+  claim is_held(surface, result)
+
+  flood = rise(surface, source)
+  spillway = trace_spillway(surface, flood)
+  Lake { level: flood.level, bed: bed_of(flood.steps[..flood.held]), spillway }
+}
+
+// The whole bed is under water, and there's no gap in the shore that's lower than the lake.
+pub spec fn is_held(surface: Surface, lake: Lake) -> Bool {
+  every bed in lake.bed {
+    surface.has(bed.cell)
+      and not surface.is_edge(bed.cell)
+      and surface.heights[bed.cell] < lake.level
+      and every next in 0..surface.heights.size {
+        if surface.touches(bed.cell, next) {
+          lake.covers(next) or surface.heights[next] >= lake.level
+        }
+      }
+  }
+}
+
+// There's no lower outlet anywhere, however far away: every way out of a lake climbs to its level.
+pub proof fn has_no_lower_outlet(surface: Surface, lake: Lake, route: [Cell]) {
+  require is_held(surface, lake) and surface.is_way_out(route) and lake.covers(route[0])
+  claim any cell in route { surface.heights[cell] >= lake.level }
+
+  if surface.heights[route[1]] < lake.level { has_no_lower_outlet(surface, lake, route[1..]) }
+}
+
+// The water took its steps lowest first, so a cell's sill is the highest of them so far.
+fn bed_of(steps: [Step]) -> List<Bed> {
+  claim result.size == steps.size
+  claim every i in 0..steps.size { result[i].cell == steps[i].cell }
+
+  var bed = List<Bed>(), sill = Int.min_value()
+  for step in steps {
+    sill = max(sill, step.height)
+    bed.push(Bed { cell: step.cell, sill })
+  }
+
+  bed
+}
