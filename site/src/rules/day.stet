@@ -1,0 +1,118 @@
+// One day of pumped storage, a minute at a time. Wind lifts the water until dawn, and from then
+// until midnight the town lives on what falls back.
+import ./reservoir { Reservoir, Units }
+import ./surface { meter }
+
+// Times are minutes since midnight.
+pub const dawn = 6 * 60
+pub const midnight = 24 * 60
+
+// What the town needs in each hour from dawn, as a percentage of its peak.
+const demand_percents = [45, 70, 75, 60, 55, 55, 60, 55, 50, 55, 65, 85, 100, 100, 90, 75, 60, 45]
+
+// The night's spare wind, as a multiple of the town's peak.
+const wind_per_peak = 3
+
+// A unit of water weighs 250 tonnes, and gives up this much for each decimeter that it falls.
+const kilojoules_per_drop = 245
+const kilojoules_per_megawatt_minute = 60_000
+
+// The turbines won't turn on a smaller drop than this.
+pub const least_drop = 10 * meter
+
+// How many thousandths of the energy get through the machines and the tunnel, in either direction.
+pub type Efficiency = Int where 1 <= it <= 1000
+
+pub type Megawatts = Int where it >= 0
+
+pub data Plant { upper: Reservoir, lower: Reservoir, efficiency: Efficiency }
+
+pub data Water { upper: Units, lower: Units }
+
+// `water[t]` is where the water is at time t. The lights are on until `lights_out`, which is
+// midnight if they never fail.
+pub data Day { water: List<Water>, lights_out: Int }
+
+pub fn Day.is_won(self) -> Bool { @lights_out == midnight }
+
+// The units that go uphill in this minute, or downhill if it's negative.
+pub fn Day.flow(self, minute: Int) -> Int {
+  if minute == midnight { 0 } else { @water[minute + 1].upper - @water[minute].upper }
+}
+
+// What the town asks of the lakes. Before dawn, the wind supplies it.
+pub fn demand(peak: Megawatts, minute: Int) -> Megawatts {
+  if minute < dawn { 0 } else { peak * demand_percents[(minute - dawn) / 60] / 100 }
+}
+
+pub fn megawatt_hours_until(peak: Megawatts, until: Int) -> Int {
+  var total = 0
+  for minute in 0..until { total += demand(peak, minute) }
+
+  total / 60
+}
+
+pub fn Plant.drop(self, water: Water) -> Int {
+  @upper.level(water.upper) - @lower.level(water.lower)
+}
+
+// No unit has been made or lost since the day began, and neither lake is overfull.
+spec fn Plant.accounts_for(self, water: Water) -> Bool {
+  water.upper + water.lower == @lower.capacity()
+    and water.upper <= @upper.capacity()
+    and water.lower <= @lower.capacity()
+}
+
+// The water that fell between two times gave at least this power for a minute.
+spec fn Plant.pays_for(self, before: Water, after: Water, megawatts: Int) -> Bool {
+  (before.upper - after.upper) * (@drop(before) * kilojoules_per_drop * @efficiency)
+    >= megawatts * kilojoules_per_megawatt_minute * 1000
+}
+
+// The day begins with the lower lake full, and the upper one drained to the tunnel's mouth.
+pub fn Plant.run(self, peak: Megawatts) -> Day {
+  claim result.water.size == midnight + 1 and dawn <= result.lights_out <= midnight
+  claim every water in result.water { @accounts_for(water) }
+
+  // The town is never lit for nothing.
+  claim every minute in dawn..result.lights_out {
+    @pays_for(result.water[minute], result.water[minute + 1], demand(peak, minute))
+  }
+
+  var water: List<Water> = [Water { upper: 0, lower: @lower.capacity() }]
+  for minute in 0..dawn { water.push(@pump(water[minute], peak * wind_per_peak)) }
+
+  for minute in dawn..midnight {
+    after = @generate(water[minute], demand(peak, minute)) else {
+      water.grow_by(midnight - minute, water[minute])
+      return Day { water, lights_out: minute }
+    }
+
+    water.push(after)
+  }
+
+  Day { water, lights_out: midnight }
+}
+
+// Pumps for a minute, or until the upper lake is full or the lower one is empty.
+fn Plant.pump(self, water: Water, megawatts: Megawatts) -> Water {
+  claim if @accounts_for(water) { @accounts_for(result) }
+
+  unit_cost = max(@drop(water), least_drop) * kilojoules_per_drop * 1000
+  affordable = megawatts * kilojoules_per_megawatt_minute * @efficiency / unit_cost
+  lifted = min(affordable, min(water.lower, @upper.capacity() - water.upper))
+  Water { upper: water.upper + lifted, lower: water.lower - lifted }
+}
+
+// Generates for a minute. It's none if there's too little water, or too little drop.
+fn Plant.generate(self, water: Water, megawatts: Megawatts) -> Water? {
+  claim if result is some(after) and @accounts_for(water) { @accounts_for(after) }
+  claim if result is some(after) { @pays_for(water, after, megawatts) }
+
+  drop = @drop(water)
+  if drop < least_drop { return none }
+  unit_yield = drop * kilojoules_per_drop * @efficiency
+  fallen = (megawatts * kilojoules_per_megawatt_minute * 1000).ceil_div(unit_yield)
+  if fallen > water.upper { return none }
+  Water { upper: water.upper - fallen, lower: water.lower + fallen }
+}

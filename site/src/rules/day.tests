@@ -1,0 +1,43 @@
+// A lake with upright sides.
+fn tank(floor: Int, area: Int, depth: Int) -> Reservoir {
+  Reservoir { floor, volumes: List.filled_by(depth + 1, layers => layers * area) }
+}
+
+// These lakes are so shallow that the drop is always within 0.1 m of 400 m.
+fn shallow_plant(upper: Int, lower: Int) -> Plant {
+  Plant { upper: tank(4000, upper, 1), lower: tank(0, lower, 1), efficiency: 900 }
+}
+
+expect megawatt_hours_until(100, midnight) == 1200
+expect megawatt_hours_until(100, 7 * 60 + 30) == 45 + 35
+
+// A unit gives 250 t × 9.8 × 400 m × 0.9 = 882 MJ. The first hour's 45 MW take 2,700 MJ a minute,
+// which is 4 whole units, and the second hour's 70 MW take 5. So 300 units last 60 + 12 minutes.
+test "the lights go out when the smaller lake's water is spent" {
+  expect shallow_plant(300, 9000).run(100).lights_out == 7 * 60 + 12
+  expect shallow_plant(9000, 300).run(100).lights_out == 7 * 60 + 12
+}
+
+// 300 MW for a minute is 18,000 MJ, of which 16,200 get through, and a unit takes 980 to lift.
+test "large lakes are pumped all night, and last all day" {
+  day = shallow_plant(50_000, 50_000).run(100)
+  expect day.flow(0) == 16 and day.water[dawn].upper == 16 * 360
+  expect day.flow(dawn) == -4 and day.flow(midnight) == 0
+  expect day.is_won()
+}
+
+test "lakes at nearly one level light nothing" {
+  plant = Plant { upper: tank(50, 900_000, 1), lower: tank(0, 900_000, 1), efficiency: 900 }
+  expect plant.run(1).lights_out == dawn
+}
+
+test "the town gets under half of the wind, if 40% is lost each way" (
+  floor: u16,
+  area: u16,
+  depth: u8,
+  peak: u8,
+) {
+  plant = Plant { upper: tank(floor, area, depth), lower: tank(0, area, depth), efficiency: 600 }
+  day = plant.run(peak)
+  expect megawatt_hours_until(peak, day.lights_out) <= Int(peak) * wind_per_peak * 6 / 2
+}
