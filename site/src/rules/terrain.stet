@@ -1,0 +1,87 @@
+// Makes mountains from a number: a winding glen between two uplands, worn down by their streams.
+import extra/perlin { Noise }
+import ./drainage { Drainage }
+import ./grid { Spot, cell_count, columns, rows }
+import ./surface { Height, Surface, meter }
+
+const erosion_rounds = 3
+
+// The ground has no hollows of its own, so every lake is one that a dam made.
+pub data Terrain { ground: Surface, drainage: Drainage }
+
+pub fn Terrain.new(seed: u64) -> Terrain {
+  heights = List.filled_by(cell_count, cell => raw_height(seed, Spot.of_cell(cell)))
+  var ground = Surface { columns, heights }
+  for _ in 0..erosion_rounds {
+    drainage = Drainage(ground)
+    erode(edit ground, drainage)
+    silt_up(edit ground, drainage)
+    soften(edit ground)
+  }
+
+  Terrain.of_ground(ground)
+}
+
+pub fn Terrain.of_ground(take ground: Surface) -> Terrain {
+  drainage = Drainage(ground)
+  silt_up(edit ground, drainage)
+  Terrain { ground, drainage }
+}
+
+pub fn Terrain.height(self, spot: Spot) -> Height { @ground.heights[spot.cell()] }
+
+fn raw_height(seed: u64, spot: Spot) -> Height {
+  (x, y) = (F64(spot.x), F64(spot.y))
+  bend = Noise { grid_spacing: 120.0, seed: seed * 8 }.sample(x + 31.0, 17.0)
+  spurs = Noise { grid_spacing: 48.0, seed: seed * 8 + 1, octaves: 2 }.sample(x, y)
+  folds = Noise { grid_spacing: 58.0, seed: seed * 8 + 2, octaves: 2, gain: 0.4 }.sample(x, y)
+  crags = Noise { grid_spacing: 22.0, seed: seed * 8 + 3, octaves: 3, gain: 0.45 }.sample(x, y)
+
+  from_glen = (y - F64(rows) * (0.5 + 0.3 * bend)).abs() + 16.0 * spurs
+  upland = ease((from_glen - 6.0) / 30.0)
+  ridge = folds.abs()
+  toward_source = if seed % 2 == 0 { x } else { F64(columns) - x }
+  meters = 200.0
+    + 0.5 * toward_source
+    + 270.0 * upland
+    + ridge * (230.0 + 260.0 * upland)
+    + crags * (22.0 + 110.0 * ridge)
+  (meters * F64(meter)).to_int_clamped()
+}
+
+// Rises smoothly from 0 to 1 as its argument does.
+fn ease(amount: F64) -> F64 {
+  part = amount.clamp(0.0, 1.0)
+  part * part * (3.0 - 2.0 * part)
+}
+
+// A stream cuts its bed toward the cell below, and the more water it has the deeper it cuts.
+fn erode(edit ground: Surface, drainage: Drainage) {
+  for cell in drainage.upstream_order {
+    fall = ground.heights[cell] - ground.heights[drainage.downstream[cell]]
+    power = 0.07 * F64(drainage.catchment[cell] - 1).sqrt()
+    if fall > 0 {
+      ground.heights[cell] -= (F64(fall) * power / (1.0 + power)).to_int_clamped()
+    }
+  }
+}
+
+// Turns each hollow into a meadow that slopes just enough to drain.
+fn silt_up(edit ground: Surface, drainage: Drainage) {
+  for cell in drainage.upstream_order {
+    below = drainage.downstream[cell]
+    if below != cell {
+      ground.heights[cell] = max(ground.heights[cell], ground.heights[below] + 1)
+    }
+  }
+}
+
+fn soften(edit ground: Surface) {
+  before = copy ground.heights
+  for cell in 0..cell_count {
+    spot = Spot.of_cell(cell)
+    across = before[spot.moved(-1, 0).cell()] + before[spot.moved(1, 0).cell()]
+    along = before[spot.moved(0, -1).cell()] + before[spot.moved(0, 1).cell()]
+    ground.heights[cell] = (4 * before[cell] + across + along) / 8
+  }
+}
