@@ -1,0 +1,36 @@
+// What the player has drawn.
+import ./grid { Spot }
+
+pub const lowest_dam = 5
+pub const tallest_dam = 120
+
+// A dam's height in meters, above the lowest ground that it crosses.
+pub type DamHeight = Int where lowest_dam <= it <= tallest_dam
+
+pub data Line { from: Spot, to: Spot } where from != to
+pub data Dam { line: Line, height: DamHeight }
+pub data Design { dam_a: Dam? = none, dam_b: Dam? = none, tunnel: Line? = none }
+
+pub table Part | label: Str {
+  dam_a        | "Dam A"
+  dam_b        | "Dam B"
+  tunnel       | "Tunnel"
+}
+
+pub const dam_parts = [Part.dam_a, Part.dam_b]
+
+pub fn Line.between(from: Spot, to: Spot) -> Line? {
+  if from == to { none } else { Line { from, to } }
+}
+
+pub fn Line.meters(self) -> Int { @from.meters_to(@to) }
+
+pub fn Line.spots(self) -> List<Spot> { @from.line_to(@to) }
+
+pub fn Design.dam(self, part: Part) -> Dam? {
+  match part {
+    :dam_a => @dam_a
+    :dam_b => @dam_b
+    :tunnel => none
+  }
+}

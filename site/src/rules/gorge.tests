@@ -1,0 +1,23 @@
+// A map that's simple enough to work out by hand, for other tests to build on.
+import ./design { Dam, DamHeight, Line }
+import ./grid { Column, Row, Spot, cell_count, columns }
+import ./surface { Surface, meter }
+import ./terrain { Terrain }
+
+// A straight gorge along row 48. Its floor climbs 5 m for each cell to the east, and its sides
+// climb 20 m for each cell.
+pub fn gorge_terrain() -> Terrain {
+  heights = List.filled_by(cell_count, cell => {
+    spot = Spot.of_cell(cell)
+    (5 * spot.x + 20 * (spot.y - 48).abs()) * meter
+  })
+
+  Terrain.of_ground(Surface { columns, heights })
+}
+
+pub fn line(x1: Column, y1: Row, x2: Column, y2: Row) -> Line {
+  Line { from: Spot { x: x1, y: y1 }, to: Spot { x: x2, y: y2 } }
+}
+
+// A dam that's 200 m long, with banks 40 m above the floor.
+pub fn dam_at(x: Column, height: DamHeight) -> Dam { Dam { line: line(x, 46, x, 50), height } }
