@@ -18,10 +18,7 @@ pub fn Lake.covers(self, cell: Cell) -> Bool { @bed.any(bed => bed.cell == cell)
 pub fn pour(surface: Surface, source: Cell) -> Lake {
   require surface.has(source)
 
-  // The lake stands exactly as high as its outlet, from which water can leave without climbing.
-  claim surface.is_way_out(result.spillway)
-  claim surface.heights[result.outlet()] == result.level
-  claim every cell in result.spillway { surface.heights[cell] <= result.level }
+  claim is_brimful(surface, result)
 
   // The outlet is on the shore of a lake that covers the source.
   claim if result.bed.is_empty() {
@@ -31,11 +28,17 @@ pub fn pour(surface: Surface, source: Cell) -> Lake {
       and any bed in result.bed { surface.touches(bed.cell, result.outlet()) }
   }
 
-  claim is_held(surface, result)
-
   flood = rise(surface, source)
   spillway = trace_spillway(surface, flood)
   Lake { level: flood.level, bed: bed_of(flood.steps[..flood.held]), spillway }
+}
+
+// The lake stands exactly as high as its outlet, from which water can leave without climbing.
+pub spec fn is_brimful(surface: Surface, lake: Lake) -> Bool {
+  is_held(surface, lake)
+    and surface.is_way_out(lake.spillway)
+    and surface.heights[lake.outlet()] == lake.level
+    and every cell in lake.spillway { surface.heights[cell] <= lake.level }
 }
 
 // The whole bed is under water, and there's no gap in the shore that's lower than the lake.

@@ -1,0 +1,151 @@
+// Builds a design on the map, fills its lakes, and decides whether it can run.
+import ./day { Plant, least_drop }
+import ./design { Design, Line, Part, dam_parts }
+import ./grid { Spot }
+import ./lake { Lake, is_brimful, pour }
+import ./reservoir { Reservoir }
+import ./surface { Cell, Surface, meter }
+import ./terrain { Terrain }
+import ./wall { Millions, Wall }
+
+const dollars_per_meter_of_tunnel = 40_000
+
+// `lake` is the position among the works' lakes of the main one that this dam holds back.
+pub data BuiltDam { part: Part, wall: Wall, lake: Int? }
+
+pub data Tunnel { line: Line, meters: Int, cost: Millions }
+
+// A design that can run.
+pub data Scheme { plant: Plant, upper_mouth: Spot, lower_mouth: Spot }
+
+pub type Verdict =
+  | floods_houses
+  | buries_houses
+  | missing(Part)
+  | holds_nothing(Part)
+  | one_lake
+  | tunnel_misses(Part)
+  | too_level
+  | ready(Scheme)
+
+// `surface` is the ground with the walls on it, and `lakes` includes any side ponds.
+pub type Works {
+  pub readonly surface: Surface,
+  pub readonly dams: List<BuiltDam>,
+  pub readonly lakes: List<Lake>,
+  pub readonly tunnel: Tunnel?,
+  pub readonly houses: List<Spot>,
+}
+  claim every lake in @lakes { is_brimful(@surface, lake) }
+
+pub fn Works.new(terrain: Terrain, houses: [Spot], design: Design) -> Works {
+  walls = dam_parts.filter_map(part => (part, Wall(terrain, try design.dam(part))))
+  var surface = terrain.ground
+  for (_, wall) in walls { wall.raise(edit surface) }
+
+  blocked = blocked_cells(terrain, surface)
+  lakes = fill(surface, blocked)
+  dams = walls.map(((part, wall)) => BuiltDam {
+    part,
+    wall,
+    lake: main_lake(terrain, wall, blocked, lakes),
+  })
+
+  Works { surface, dams, lakes, tunnel: design.tunnel.map(line => bore(terrain, line)), houses }
+}
+
+fn is_under(lakes: [Lake], cell: Cell) -> Bool { lakes.any(lake => lake.covers(cell)) }
+
+// The cells whose streams now run into a wall. Every lake has at least one of them.
+fn blocked_cells(terrain: Terrain, surface: Surface) -> List<Cell> {
+  var blocked = List<Cell>()
+  for cell, below in terrain.drainage.downstream {
+    if surface.heights[below] > surface.heights[cell] { blocked.push(cell) }
+  }
+
+  blocked
+}
+
+fn fill(surface: Surface, sources: [Cell]) -> List<Lake> {
+  claim every lake in result { is_brimful(surface, lake) }
+
+  var lakes = List<Lake>()
+  for source in sources.sorted_by(cell => surface.heights[cell]) {
+    if is_under(lakes, source) { continue }
+    lake = pour(surface, source)
+    if not lake.bed.is_empty() { lakes.push(lake) }
+  }
+
+  lakes
+}
+
+// A wall may also trap a puddle, or stand at the tail of the other dam's lake. So its own lake is
+// chosen both by size and by the size of the stream that the wall stops there.
+fn main_lake(terrain: Terrain, wall: Wall, blocked: [Cell], lakes: [Lake]) -> Int? {
+  var best: Int? = none, best_weight = 0
+  for cell in blocked {
+    if not wall.spots.has(Spot.of_cell(terrain.drainage.downstream[cell])) { continue }
+    index = lakes.find_where(lake => lake.covers(cell)) else continue
+    weight = terrain.drainage.catchment[cell] * lakes[index].bed.size
+    if weight > best_weight { (best, best_weight) = (index, weight) }
+  }
+
+  best
+}
+
+// A tunnel is a shaft down from the higher mouth, and then a level run to the lower one.
+pub fn bore(terrain: Terrain, line: Line) -> Tunnel {
+  meters = line.meters() + (terrain.height(line.from) - terrain.height(line.to)).abs() / meter
+  Tunnel { line, meters, cost: (meters * dollars_per_meter_of_tunnel).ceil_div(1_000_000) }
+}
+
+pub fn Works.dam(self, part: Part) -> read BuiltDam? { @dams.first_where(dam => dam.part == part) }
+
+pub fn Works.lake(self, part: Part) -> read Lake? { @lakes[try @dam(part)?.lake] }
+
+pub fn Works.cost(self) -> Millions { @dams.sum(dam => dam.wall.cost) + (@tunnel?.cost else 0) }
+
+pub fn Works.flooded(self) -> List<Spot> { @houses.filter(house => is_under(@lakes, house.cell())) }
+
+pub fn Works.buried(self) -> List<Spot> {
+  @houses.filter(house => @dams.any(dam => dam.wall.spots.has(house)))
+}
+
+// The first thing that's wrong with the works, if anything is.
+pub fn Works.verdict(self) -> Verdict {
+  // A design fails, and so can't run, exactly when one of its full lakes covers a house.
+  claim (result is :floods_houses) == any house in @houses {
+    any lake in @lakes {
+      any bed in lake.bed { bed.cell == house.cell() }
+    }
+  }
+
+  if not @flooded().is_empty() { return :floods_houses }
+  if not @buried().is_empty() { return :buries_houses }
+  if @dams.first_where(dam => dam.lake is none) is some(dry) { return :holds_nothing(dry.part) }
+  lake_a = @lake(:dam_a) else return :missing(:dam_a)
+  lake_b = @lake(:dam_b) else return :missing(:dam_b)
+  if lake_a == lake_b { return :one_lake }
+  if (lake_a.level - lake_b.level).abs() < least_drop { return :too_level }
+
+  tunnel = @tunnel else return :missing(:tunnel)
+  mouth_a = tunnel.mouth_in(lake_a) else return :tunnel_misses(:dam_a)
+  mouth_b = tunnel.mouth_in(lake_b) else return :tunnel_misses(:dam_b)
+  (upper, lower) = if lake_a.level > lake_b.level { (mouth_a, mouth_b) } else { (mouth_b, mouth_a) }
+  :ready(connect(@surface, tunnel, upper, lower))
+}
+
+fn Tunnel.mouth_in(self, lake: Lake) -> Spot? {
+  [@line.from, @line.to].first_where(end => lake.covers(end.cell()))
+}
+
+// The machines lose a tenth of the energy, and the tunnel a hundredth for each kilometer.
+fn connect(surface: Surface, tunnel: Tunnel, upper_mouth: Spot, lower_mouth: Spot) -> Scheme {
+  plant = Plant {
+    upper: Reservoir(pour(surface, upper_mouth.cell())),
+    lower: Reservoir(pour(surface, lower_mouth.cell())),
+    efficiency: 900 - tunnel.meters / 100,
+  }
+
+  Scheme { plant, upper_mouth, lower_mouth }
+}

@@ -1,0 +1,64 @@
+import ./design { Dam }
+import ./gorge { dam_at, gorge_terrain, line }
+
+const gorge_map = gorge_terrain()
+
+fn two_dams() -> Design {
+  Design { dam_a: dam_at(10, 40), dam_b: dam_at(60, 20), tunnel: line(11, 48, 61, 48) }
+}
+
+fn verdict_of(design: Design) -> Verdict { Works(gorge_map, [], design).verdict() }
+
+// The upper lake is 15, 10 and 5 m deep. The lower one has 35, 30 … 5 m along its middle, and 15,
+// 10 and 5 m along each side.
+test "two dams and a tunnel make a scheme, whichever dam is higher" {
+  works = Works(gorge_map, [], two_dams())
+  expect works.lakes.map(lake => lake.level) == [900, 3200]
+  expect works.tunnel?.meters == 2500 + 250 and works.cost() == 20 + 6 + 110
+
+  :ready(scheme) = works.verdict() else panic("it should be ready")
+  expect scheme.upper_mouth.x == 61 and scheme.plant.efficiency == 873
+  expect scheme.plant.upper.capacity() == 300 and scheme.plant.lower.capacity() == 1400 + 600
+}
+
+test "a mouth in the shallows reaches less of the water" {
+  :ready(scheme) = verdict_of(Design { ..two_dams(), tunnel: line(63, 48, 11, 48) })
+    else panic("it should be ready")
+  expect scheme.plant.upper.capacity() == 150
+}
+
+test "water runs round the lower end of a wall that's taller than its banks" {
+  lopsided = Dam { line: line(10, 46, 10, 52), height: 100 }
+  lake = Works(gorge_map, [], Design { dam_a: lopsided }).lakes[0]
+  expect lake.level == 1150 and Spot.of_cell(lake.outlet()) == Spot { x: 11, y: 45 }
+}
+
+test "a house under the water fails the design, and one at the waterline doesn't" {
+  (under, at_waterline) = (Spot { x: 17, y: 48 }, Spot { x: 18, y: 48 })
+  works = Works(gorge_map, [at_waterline, under], two_dams())
+  expect works.verdict() == :floods_houses and works.flooded() == [under]
+  expect Works(gorge_map, [at_waterline], two_dams()).verdict() is :ready(_)
+  expect Works(gorge_map, [Spot { x: 10, y: 47 }], two_dams()).verdict() == :buries_houses
+}
+
+test "each mistake is named" {
+  good = two_dams()
+  on_hillside = Dam { line: line(60, 0, 60, 1), height: 5 }
+  expect verdict_of(Design {}) == :missing(:dam_a)
+  expect verdict_of(Design { ..good, dam_b: none }) == :missing(:dam_b)
+  expect verdict_of(Design { ..good, tunnel: none }) == :missing(:tunnel)
+  expect verdict_of(Design { ..good, dam_b: on_hillside }) == :holds_nothing(:dam_b)
+  expect verdict_of(Design { ..good, dam_b: dam_at(12, 10) }) == :one_lake
+  expect verdict_of(Design { ..good, dam_b: dam_at(15, 20) }) == :too_level
+  expect verdict_of(Design { ..good, tunnel: line(11, 48, 12, 48) }) == :tunnel_misses(:dam_b)
+  expect verdict_of(Design { ..good, tunnel: line(9, 48, 61, 48) }) == :tunnel_misses(:dam_a)
+}
+
+const mountains = Terrain(1)
+
+test "no lake is overlooked, however the dams are drawn" (a: Dam, b: Dam, tunnel: Line) {
+  houses = (a.line.spots() + b.line.spots()).flat_map(spot => [spot.moved(1, 0), spot.moved(0, -1)])
+  works = Works(mountains, houses, Design { dam_a: a, dam_b: b, tunnel })
+  expect works.flooded() == houses.filter(house => pour(works.surface, house.cell()).bed.size > 0)
+  expect (works.verdict() == :floods_houses) == (works.flooded().size > 0)
+}
