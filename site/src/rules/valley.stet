@@ -1,0 +1,101 @@
+// A numbered puzzle: a map, the people who live on it, and the design to beat.
+import random
+import ./day { Megawatts, Plant }
+import ./design { Design, Part }
+import ./grid { Spot }
+import ./settlement { Settlement, pick_names, settle, town_site }
+import ./survey { Site, find_sites, propose }
+import ./terrain { Terrain }
+import ./wall { Millions }
+import ./works { Works }
+
+pub const last_valley = 999
+const smallest_peak = 100
+
+pub type Number = Int where 1 <= it <= last_valley
+
+// The surveyor's design, its price, and the most demand that it can carry all day.
+pub data Benchmark { design: Design, cost: Millions, peak: Megawatts }
+
+// The first of the settlements is the town.
+pub data Valley {
+  number: Number,
+  name: Text,
+  terrain: Terrain,
+  settlements: List<Settlement>,
+  benchmark: Benchmark,
+}
+
+// Mountains that defeat the surveyor are thrown away, so every valley can be won.
+pub fn Valley.new(number: Number) -> Valley {
+  var seed = u64(number)
+  loop {
+    if try_valley(number, seed) is some(valley) { return valley }
+    seed += last_valley
+  }
+}
+
+fn try_valley(number: Number, seed: u64) -> Valley? {
+  terrain = Terrain(seed)
+  sites = find_sites(terrain)
+
+  // The villages stand in the two best basins, so the obvious design drowns them.
+  obvious = Works(terrain, [], try propose(terrain, sites).first())
+  var rng = random.new(seed)
+  names = pick_names(edit rng, 4)
+  settlements: List<Settlement> = [
+    settle(edit rng, terrain, :town, names[0], town_site(terrain)),
+    settle(edit rng, terrain, :village, names[1], try shallows(obvious, :dam_b)),
+    settle(edit rng, terrain, :hamlet, names[2], try shallows(obvious, :dam_a)),
+  ]
+  if not are_apart(settlements) { return none }
+
+  benchmark = try find_benchmark(terrain, sites, settlements.flat_map(place => place.houses))
+  Valley { number, name: "{names[3]}dale", terrain, settlements, benchmark }
+}
+
+fn shallows(works: Works, part: Part) -> Spot? {
+  lake = try works.lake(part)
+  spots = lake.bed[lake.bed.size * 2 / 3..].map(bed => Spot.of_cell(bed.cell))
+  spots.first_where(spot => spot.cells_from_edge() >= 8)
+}
+
+fn are_apart(places: [Settlement]) -> Bool {
+  places.all(a => places.all(b => a == b or a.center.meters_to(b.center) >= 800))
+}
+
+fn find_benchmark(terrain: Terrain, sites: [Site], houses: [Spot]) -> Benchmark? {
+  homes = Set.of(houses.map(house => house.cell()))
+  spared = sites.filter(site => not site.lake.bed.any(bed => homes.has(bed.cell)))
+  for design in propose(terrain, spared) {
+    works = Works(terrain, houses, design)
+    :ready(scheme) = works.verdict() else continue
+    return Benchmark { design, cost: works.cost(), peak: try largest_peak(scheme.plant) }
+  }
+
+  none
+}
+
+fn largest_peak(plant: Plant) -> Megawatts? {
+  if not plant.run(smallest_peak).is_won() { return none }
+  var peak = smallest_peak
+  for step in [640, 320, 160, 80, 40, 20, 10] {
+    if plant.run(peak + step).is_won() { peak += step }
+  }
+
+  peak
+}
+
+pub fn Valley.town(self) -> read Settlement { @settlements[0] }
+
+pub fn Valley.build(self, design: Design) -> Works {
+  Works(@terrain, @settlements.flat_map(place => place.houses), design)
+}
+
+// The budget is a quarter more than the surveyor's price.
+pub fn Valley.budget(self) -> Millions { (@benchmark.cost * 5).ceil_div(4) }
+
+// What a design earns at this price, if it keeps the lights on all day.
+pub fn Valley.stars_for(self, cost: Millions) -> Int {
+  if cost < @benchmark.cost { 3 } else if cost <= @budget() { 2 } else { 1 }
+}

@@ -1,0 +1,14 @@
+test "the surveyor's design spares every house and lights the town all day" {
+  valley = Valley(each(1, 2, 3, 4, 5, 6, 7, 8, 500, 999))
+  works = valley.build(valley.benchmark.design)
+  :ready(scheme) = works.verdict() else panic("the surveyor's design can't run")
+  expect scheme.plant.run(valley.benchmark.peak).is_won()
+  expect works.cost() == valley.benchmark.cost
+  expect Set.of(works.houses).size == 44 + 13 + 5
+}
+
+test "the second star is for meeting the budget, and the third for beating the surveyor" {
+  var valley = Valley(1)
+  valley.benchmark.cost = 200
+  expect [251, 250, 200, 199].map(cost => valley.stars_for(cost)) == [1, 2, 2, 3]
+}
