@@ -1,5 +1,6 @@
 // A map that's simple enough to work out by hand, for other tests to build on.
 import ./design { Dam, DamHeight, Line }
+import ./drainage { Drainage }
 import ./grid { Column, Row, Spot, cell_count, columns }
 import ./surface { Surface, meter }
 import ./terrain { Terrain }
@@ -12,7 +13,8 @@ pub fn gorge_terrain() -> Terrain {
     (5 * spot.x + 20 * (spot.y - 48).abs()) * meter
   })
 
-  Terrain.of_ground(Surface { columns, heights })
+  ground = Surface { columns, heights }
+  Terrain { drainage: Drainage(ground), ground }
 }
 
 pub fn line(x1: Column, y1: Row, x2: Column, y2: Row) -> Line {

@@ -24,6 +24,11 @@ pub fn pick_names(edit rng: Rng, count: Size) -> List<Text> {
   rng.sample(name_starts, count).map(start => "{start}")
 }
 
+pub fn valley_name(number: Int) -> Text {
+  ending = ["dale", " Glen", " Fells", "moor", " Vale"][(number - 1) % 5]
+  "{name_starts[number % name_starts.size]}{ending}"
+}
+
 // People build near the center and on the level, though not tidily.
 pub fn settle(edit rng: Rng, terrain: Terrain, kind: Kind, name: Str, center: Spot) -> Settlement {
   var plots = List<(Int, Spot)>()

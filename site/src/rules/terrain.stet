@@ -12,18 +12,15 @@ pub data Terrain { ground: Surface, drainage: Drainage }
 pub fn Terrain.new(seed: u64) -> Terrain {
   heights = List.filled_by(cell_count, cell => raw_height(seed, Spot.of_cell(cell)))
   var ground = Surface { columns, heights }
+  bumps = List.filled_by(cell_count, cell => bump(seed, Spot.of_cell(cell)))
   for _ in 0..erosion_rounds {
-    drainage = Drainage(ground)
-    erode(edit ground, drainage)
-    silt_up(edit ground, drainage)
+    streams = meander(ground, bumps)
+    erode(edit ground, streams)
+    silt_up(edit ground, streams)
     soften(edit ground)
   }
 
-  Terrain.of_ground(ground)
-}
-
-pub fn Terrain.of_ground(take ground: Surface) -> Terrain {
-  drainage = Drainage(ground)
+  drainage = meander(ground, bumps)
   silt_up(edit ground, drainage)
   Terrain { ground, drainage }
 }
@@ -38,12 +35,16 @@ fn raw_height(seed: u64, spot: Spot) -> Height {
   crags = Noise { grid_spacing: 22.0, seed: seed * 8 + 3, octaves: 3, gain: 0.45 }.sample(x, y)
 
   from_glen = (y - F64(rows) * (0.5 + 0.3 * bend)).abs() + 16.0 * spurs
-  upland = ease((from_glen - 6.0) / 30.0)
+  upland = ease((from_glen - 6.0) / 24.0)
   ridge = folds.abs()
+
+  // The north and south edges are raised, so that the high valleys drain into the map.
+  rim = ease(((y - F64(rows) / 2.0).abs() - 34.0) / 16.0)
   toward_source = if seed % 2 == 0 { x } else { F64(columns) - x }
   meters = 200.0
-    + 0.5 * toward_source
+    + 0.8 * toward_source
     + 270.0 * upland
+    + 90.0 * rim
     + ridge * (230.0 + 260.0 * upland)
     + crags * (22.0 + 110.0 * ridge)
   (meters * F64(meter)).to_int_clamped()
@@ -55,11 +56,22 @@ fn ease(amount: F64) -> F64 {
   part * part * (3.0 - 2.0 * part)
 }
 
+fn bump(seed: u64, spot: Spot) -> Height {
+  noise = Noise { grid_spacing: 9.0, seed: seed * 8 + 4 }
+  (noise.sample(F64(spot.x), F64(spot.y)) * F64(3 * meter)).to_int_clamped()
+}
+
+// Streams are routed as if the ground were bumpy, or they'd cross each meadow in a straight line.
+fn meander(ground: Surface, bumps: [Height]) -> Drainage {
+  heights = List.filled_by(cell_count, cell => ground.heights[cell] + bumps[cell])
+  Drainage(Surface { columns, heights })
+}
+
 // A stream cuts its bed toward the cell below, and the more water it has the deeper it cuts.
 fn erode(edit ground: Surface, drainage: Drainage) {
   for cell in drainage.upstream_order {
     fall = ground.heights[cell] - ground.heights[drainage.downstream[cell]]
-    power = 0.07 * F64(drainage.catchment[cell] - 1).sqrt()
+    power = 0.09 * max(F64(drainage.catchment[cell]).sqrt() - 3.0, 0.0)
     if fall > 0 {
       ground.heights[cell] -= (F64(fall) * power / (1.0 + power)).to_int_clamped()
     }

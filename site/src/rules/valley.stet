@@ -3,7 +3,7 @@ import random
 import ./day { Megawatts, Plant }
 import ./design { Design, Part }
 import ./grid { Spot }
-import ./settlement { Settlement, pick_names, settle, town_site }
+import ./settlement { Settlement, pick_names, settle, town_site, valley_name }
 import ./survey { Site, find_sites, propose }
 import ./terrain { Terrain }
 import ./wall { Millions }
@@ -42,7 +42,7 @@ fn try_valley(number: Number, seed: u64) -> Valley? {
   // The villages stand in the two best basins, so the obvious design drowns them.
   obvious = Works(terrain, [], try propose(terrain, sites).first())
   var rng = random.new(seed)
-  names = pick_names(edit rng, 4)
+  names = pick_names(edit rng, 3)
   settlements: List<Settlement> = [
     settle(edit rng, terrain, :town, names[0], town_site(terrain)),
     settle(edit rng, terrain, :village, names[1], try shallows(obvious, :dam_b)),
@@ -51,7 +51,7 @@ fn try_valley(number: Number, seed: u64) -> Valley? {
   if not are_apart(settlements) { return none }
 
   benchmark = try find_benchmark(terrain, sites, settlements.flat_map(place => place.houses))
-  Valley { number, name: "{names[3]}dale", terrain, settlements, benchmark }
+  Valley { number, name: valley_name(number), terrain, settlements, benchmark }
 }
 
 fn shallows(works: Works, part: Part) -> Spot? {

@@ -54,11 +54,9 @@ test "each mistake is named" {
   expect verdict_of(Design { ..good, tunnel: line(9, 48, 61, 48) }) == :tunnel_misses(:dam_a)
 }
 
-const mountains = Terrain(1)
-
 test "no lake is overlooked, however the dams are drawn" (a: Dam, b: Dam, tunnel: Line) {
   houses = (a.line.spots() + b.line.spots()).flat_map(spot => [spot.moved(1, 0), spot.moved(0, -1)])
-  works = Works(mountains, houses, Design { dam_a: a, dam_b: b, tunnel })
+  works = Works(Terrain(1), houses, Design { dam_a: a, dam_b: b, tunnel })
   expect works.flooded() == houses.filter(house => pour(works.surface, house.cell()).bed.size > 0)
   expect (works.verdict() == :floods_houses) == (works.flooded().size > 0)
 }
