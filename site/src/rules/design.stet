@@ -34,3 +34,13 @@ pub fn Design.dam(self, part: Part) -> Dam? {
     :tunnel => none
   }
 }
+
+pub fn Design.line(self, part: Part) -> Line? {
+  if part == :tunnel { @tunnel } else { @dam(part)?.line }
+}
+
+pub fn Design.with_dam(self, part: Part, dam: Dam) -> Design {
+  require part != :tunnel
+
+  if part == :dam_a { Design { ..self, dam_a: dam } } else { Design { ..self, dam_b: dam } }
+}
