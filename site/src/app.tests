@@ -1,5 +1,50 @@
-import test_tabs { open_tab, role }
+import test_tabs { BrowserTab, css, role, wait }
+import ./player {
+  color, dam_below_village, deep_tunnel, draw, draw_scheme, high_dam, in_high_lake, in_low_lake,
+  low_dam, map, open_game, pixel, point, pull, shows_water,
+}
+import ./rules/design { Design }
+import ./rules/grid { Spot }
+import ./rules/valley { Valley }
+import ./rules/wall { bank_to_bank }
 
-test "the page opens on the first valley" with test_tabs {
-  expect open_tab("/").count(role(:img)) == 1
+with test_tabs
+
+test "a lake fills while its dam is being drawn, and Escape takes it back" {
+  tab = open_game()
+  expect not shows_water(tab, in_high_lake)
+  pull(tab, high_dam)
+  expect shows_water(tab, in_high_lake)
+  tab.press("escape")
+  tab.pointer_up()
+  expect not shows_water(tab, in_high_lake)
+}
+
+test "the map shows water just where the rules put it, and a ring on the outlet" {
+  valley = Valley(1)
+  works = valley.build(Design { dam_a: bank_to_bank(valley.terrain, low_dam) })
+  lake = works.lake(:dam_a) else panic("this dam holds a lake")
+  tab = open_game()
+  draw(tab, low_dam)
+  for x in 46..74 {
+    spot = Spot { x, y: in_low_lake.y }
+    if lake.covers(spot.cell()) { expect shows_water(tab, spot) }
+    if valley.terrain.height(spot) > lake.level + 30 { expect color(tab, spot).a == 0 }
+  }
+
+  (x, y) = pixel(tab, Spot.of_cell(lake.outlet()))
+  ring = tab.color_at(map, x + 4.0, y)
+  expect (ring.r, ring.g, ring.b) == (255, 122, 26)
+}
+
+test "a second finger calls off the first one's drag" {
+  tab = open_game()
+  ((x1, y1), (x2, y2)) = (pixel(tab, high_dam.from), pixel(tab, high_dam.to))
+  tab.finger_down(map, x1, y1)
+  tab.finger_move(map, x2, y2)
+  expect shows_water(tab, in_high_lake)
+  tab.finger_down(map, 50.0, 50.0, finger: 2)
+  tab.finger_up()
+  tab.finger_up(finger: 2)
+  expect not shows_water(tab, in_high_lake)
 }

@@ -9,3 +9,11 @@ canvas {
   width: 100%;
   height: 100%;
 }
+
+#works {
+  cursor: crosshair;
+  /* One finger draws, and two zoom and pan the page. */
+  touch-action: pinch-zoom;
+}
+
+#works.grabbable { cursor: grab }
