@@ -1,9 +1,10 @@
 import test_tabs { BrowserTab, css, role, wait }
 import ./player {
-  color, dam_below_village, deep_tunnel, draw, draw_scheme, high_dam, in_high_lake, in_low_lake,
-  low_dam, map, open_game, pixel, point, pull, shows_water,
+  advice, color, dam_below_village, deep_tunnel, draw, draw_scheme, high_dam, in_high_lake,
+  in_low_lake, low_dam, map, open_game, pixel, point, pull, shows_water,
 }
 import ./rules/design { Design }
+import ./rules/gorge { line }
 import ./rules/grid { Spot }
 import ./rules/valley { Valley }
 import ./rules/wall { bank_to_bank }
@@ -47,4 +48,28 @@ test "a second finger calls off the first one's drag" {
   tab.finger_up()
   tab.finger_up(finger: 2)
   expect not shows_water(tab, in_high_lake)
+}
+
+test "the advice leads from an empty map to a design that can run" {
+  tab = open_game()
+  expect advice(tab) == "Dam a high valley"
+  draw(tab, high_dam)
+  expect advice(tab) == "Now dam a second valley"
+  draw(tab, line(48, 0, 52, 0))
+  expect advice(tab) == "Dam B holds no water"
+  draw(tab, low_dam)
+  expect advice(tab) == "Join the lakes"
+  draw(tab, line(70, 21, 60, 55))
+  expect advice(tab) == "The tunnel misses the lake behind Dam B"
+  draw(tab, line(60, 55, 60, 68))
+  expect advice(tab) == "Ready to run"
+}
+
+test "a lake over the village fails the design, and its houses turn red" {
+  tab = open_game()
+  draw(tab, dam_below_village)
+  expect advice(tab) == "This drowns 13 houses in Kelthwaite"
+  (x, y) = pixel(tab, Spot { x: 100, y: 26 })
+  wall = tab.color_at(map, x, y + 1.5)
+  expect wall.r > 200 and wall.g < 60
 }

@@ -10,7 +10,7 @@ pub const map = css("#works")
 pub const high_dam = line(67, 25, 71, 29)
 pub const low_dam = line(57, 64, 64, 64)
 pub const deep_tunnel = line(70, 24, 60, 68)
-pub const dam_below_village = line(86, 33, 95, 35)
+pub const dam_below_village = line(85, 37, 102, 46)
 
 pub const in_high_lake = Spot { x: 70, y: 19 }
 pub const in_low_lake = Spot { x: 59, y: 74 }
@@ -57,3 +57,5 @@ pub fn shows_water(tab: BrowserTab, spot: Spot) -> Bool {
 pub fn draw_scheme(tab: BrowserTab) {
   for part in [high_dam, low_dam, deep_tunnel] { draw(tab, part) }
 }
+
+pub fn advice(tab: BrowserTab) -> Text { tab.texts(css(".coach strong")).join("") }

@@ -15,7 +15,7 @@ pub fn paint_house(pen: Pen, at: Point, walls: Str, roof: Str) {
   outline = [
     (-0.42, -0.02), (0.0, -0.5), (0.42, -0.02), (0.32, -0.02), (0.32, 0.38), (-0.32, 0.38),
     (-0.32, -0.02),
-  ].map(((x, y)) => at + Point { x, y })
+  ].map(((x, y)) => at + Point { x, y } * 1.2)
   stroke_line(pen, outline + [outline[0]], ink, 0.14)
   fill_shape(pen, outline, walls)
   fill_shape(pen, outline[..3], roof)

@@ -49,7 +49,11 @@ fn paint_contours(pen: Pen, shape: Relief, interval: F64, color: Str, width: F64
 
   pen.stroke_style = color
   pen.line_width = width
+
+  // Rounding the ends of so many short lines would take longer than all the rest.
+  pen.line_cap = :butt
   pen.stroke()
+  pen.line_cap = :round
 }
 
 fn on_map(sample: Point) -> Point {

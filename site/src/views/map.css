@@ -1,5 +1,7 @@
 .map {
   position: relative;
+  container-type: inline-size;
+  user-select: none;
   aspect-ratio: 3 / 2;
 }
 

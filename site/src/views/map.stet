@@ -6,6 +6,7 @@ import /site/src/paint/pen { map_pen }
 import /site/src/paint/scene { paint_plan }
 import /site/src/rules/grid { Spot, columns, rows }
 import /site/src/rules/stroke { grab }
+import ./labels { Labels }
 
 var cursor: Spot? = none
 
@@ -76,5 +77,6 @@ pub view ValleyMap() {
       on.blur={let_go()}
       on.keydown.escape={let_go()}
     ></canvas>
+    <Labels cursor={@cursor}/>
   </div>
 }

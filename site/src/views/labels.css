@@ -1,0 +1,75 @@
+.labels {
+  position: absolute;
+  inset: 0;
+  color: #1d2733;
+  font-size: clamp(9px, 1.35cqw, 14px);
+  line-height: 1.5;
+  white-space: nowrap;
+  pointer-events: none;
+}
+
+.pin, .pin > span, .key, .scale { position: absolute }
+
+.place {
+  translate: -50% 0.5em;
+  padding: 0 0.5em;
+  border-radius: 1em;
+  background: rgb(251 248 238 / 0.75);
+  font: italic 600 1.08em/1.4 var(--font-heading);
+}
+
+.tag {
+  translate: 1em -50%;
+  padding: 0 0.5em;
+  border-radius: 0.35em;
+  background: rgb(20 30 42 / 0.82);
+  color: white;
+  font-weight: 600;
+}
+
+.tag.flipped { translate: calc(-100% - 1em) -50% }
+.tag.outlet { background: var(--outlet); color: #2a1200 }
+
+.pulse {
+  inset: -1.8em;
+  border: 2px solid var(--outlet);
+  border-radius: 50%;
+}
+
+@media (prefers-reduced-motion: no-preference) {
+  .pulse { animation: pulse 1.6s ease-out infinite }
+}
+
+@keyframes pulse {
+  from { scale: 0.3 }
+  to { opacity: 0 }
+}
+
+.key {
+  bottom: 0.6em;
+  left: 0.6em;
+  display: flex;
+  gap: 0.4em;
+  align-items: center;
+  padding: 0.1em 0.6em;
+  border-radius: 0.35em;
+  background: rgb(251 248 238 / 0.75);
+}
+
+.ring {
+  width: 0.9em;
+  height: 0.9em;
+  border: 0.25em solid var(--outlet);
+  border-radius: 50%;
+}
+
+.ground { margin-left: 0.8em }
+
+.scale {
+  right: 1em;
+  bottom: 0.8em;
+  /* A kilometer is 20 of the map's 144 cells. */
+  width: calc(100% * 20 / 144);
+  border-bottom: 2px solid;
+  text-align: center;
+}
