@@ -20,7 +20,9 @@ body { background: var(--night) }
   display: grid;
   grid-template-columns: minmax(0, max(760px, (100dvh - 250px) * 1.5)) 340px;
   gap: 0 16px;
-  justify-content: center;
+  place-content: start center;
+  min-height: 100dvh;
+  background: var(--night);
   padding: 0 16px 12px;
 }
 
@@ -32,6 +34,8 @@ body { background: var(--night) }
   align-items: center;
   min-height: 60px;
 }
+
+.page > aside { display: grid; gap: 10px; align-content: start }
 
 h1 { margin: 0 auto 0 0; font-size: 26px; font-weight: 600 }
 h1 em { color: var(--water); font-weight: 400 }

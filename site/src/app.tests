@@ -1,7 +1,7 @@
 import test_tabs { BrowserTab, css, role, wait }
 import ./player {
-  advice, color, dam_below_village, deep_tunnel, draw, draw_scheme, high_dam, in_high_lake,
-  in_low_lake, low_dam, map, open_game, pixel, point, pull, shows_water,
+  advice, card, total, color, dam_below_village, deep_tunnel, draw, draw_scheme, high_dam,
+  in_high_lake, in_low_lake, low_dam, map, open_game, pixel, point, pull, shows_water,
 }
 import ./rules/design { Design }
 import ./rules/gorge { line }
@@ -72,4 +72,59 @@ test "a lake over the village fails the design, and its houses turn red" {
   (x, y) = pixel(tab, Spot { x: 100, y: 26 })
   wall = tab.color_at(map, x, y + 1.5)
   expect wall.r > 200 and wall.g < 60
+}
+
+// Dam B's eight cells have 0, 11, 34.3, 57, 46, 26.5, 10.6 and 0.2 m of wall, so it costs 350 m ×
+// (606 m² × $250 + $10,000). The tunnel runs 2,256 m and falls 155 m, at $40,000 a meter.
+test "the cards give each part's size and price, and those add up" {
+  tab = open_game()
+  draw_scheme(tab)
+  expect card(tab, :dam_a)
+    == "Dam A $48M 51 m tall, 283 m long Holds 6.6 million m³. Spills over its crest."
+  expect card(tab, :dam_b)
+    == "Dam B $57M 57 m tall, 350 m long Holds 17.8 million m³. Spills over its crest."
+  expect card(tab, :tunnel)
+    .ends_with("$97M 2.4 km long. Can move 6.6 million m³ between lakes 158 m apart in height.")
+  expect tab.texts(css(".tag.lake")) == ["Dam A · 589 m", "Dam B · 431 m"]
+  expect total(tab) == "$202M"
+}
+
+test "a wall that's too tall leaks round its end, and trimming it loses no water" {
+  tab = open_game()
+  draw(tab, low_dam)
+  tab.type("Height of Dam A", "100")
+  expect card(tab, :dam_a).contains("Holds 20.6 million m³. Spills round the wall's end.")
+  tab.click("Trim 38 m of wasted wall")
+  expect card(tab, :dam_a).contains("62 m tall, 350 m long Holds 20.6 million m³.")
+  expect not card(tab, :dam_a).contains("Trim")
+}
+
+test "Undo takes back a drag, a run of height changes or a Clear, each as one step" {
+  tab = open_game()
+  expect tab.is_disabled("Undo") and tab.is_disabled("Clear")
+  draw(tab, low_dam)
+  for height in ["50", "40", "30"] { tab.type("Height of Dam A", height) }
+
+  tab.click("Clear")
+  expect total(tab) == "$0M"
+  tab.click("Undo")
+  expect tab.value("Height of Dam A") == "30"
+  tab.press("ctrl+z")
+  expect tab.value("Height of Dam A") == "57"
+  tab.click("Undo")
+  expect total(tab) == "$0M" and tab.is_disabled("Undo")
+  tab.click("Redo")
+  expect total(tab) == "$57M"
+}
+
+test "a chosen card's part is redrawn, and Undo in the middle of a drag ends that drag" {
+  tab = open_game()
+  draw(tab, low_dam)
+  tab.click("Draw Dam A")
+  draw(tab, high_dam)
+  expect total(tab) == "$48M"
+  pull(tab, dam_below_village)
+  tab.press("ctrl+z")
+  tab.pointer_up()
+  expect total(tab) == "$57M"
 }

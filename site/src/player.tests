@@ -1,6 +1,6 @@
 // What a player does and sees, for the page tests.
 import test_tabs { BrowserTab, TestColor, css, open_tab }
-import ./rules/design { Line }
+import ./rules/design { Line, Part }
 import ./rules/gorge { line }
 import ./rules/grid { Spot, columns }
 
@@ -59,3 +59,7 @@ pub fn draw_scheme(tab: BrowserTab) {
 }
 
 pub fn advice(tab: BrowserTab) -> Text { tab.texts(css(".coach strong")).join("") }
+
+pub fn card(tab: BrowserTab, part: Part) -> Text { tab.texts(css(".part-{part.name}")).join("") }
+
+pub fn total(tab: BrowserTab) -> Text { tab.texts(css(".total strong")).join("") }

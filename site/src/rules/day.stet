@@ -56,6 +56,9 @@ pub fn Plant.drop(self, water: Water) -> Int {
   @upper.level(water.upper) - @lower.level(water.lower)
 }
 
+// The most that can be moved is what the smaller lake can hold.
+pub fn Plant.usable_water(self) -> Units { min(@upper.capacity(), @lower.capacity()) }
+
 // No unit has been made or lost since the day began, and neither lake is overfull.
 spec fn Plant.accounts_for(self, water: Water) -> Bool {
   water.upper + water.lower == @lower.capacity()

@@ -14,6 +14,11 @@ pub fn Lake.outlet(self) -> Cell { @spillway[0] }
 
 pub fn Lake.covers(self, cell: Cell) -> Bool { @bed.any(bed => bed.cell == cell) }
 
+// All the water in the lake, including any that a tunnel couldn't reach.
+pub fn Lake.volume(self, surface: Surface) -> Int {
+  @bed.sum(bed => @level - surface.heights[bed.cell])
+}
+
 // Pours water on the source until some of it runs off the map.
 pub fn pour(surface: Surface, source: Cell) -> Lake {
   require surface.has(source)

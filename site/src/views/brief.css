@@ -1,0 +1,17 @@
+.brief {
+  display: grid;
+  gap: 8px;
+  padding: 12px 14px 14px;
+  border-radius: 10px;
+  background: var(--panel);
+}
+
+h2 { margin: 0; font: 600 21px/1.2 var(--font-heading) }
+p { margin: 0; color: var(--muted-foreground); font-size: 13px; line-height: 1.4 }
+
+.total { display: grid; grid-template-columns: 1fr auto; gap: 2px; align-items: baseline }
+.total strong { color: var(--primary); font-size: 20px; font-variant-numeric: tabular-nums }
+.total.over { --primary: var(--alarm); --primary-text: var(--alarm) }
+progress { grid-column: 1 / -1; width: 100% }
+progress::-webkit-progress-value { background: var(--primary) }
+progress::-moz-progress-bar { background: var(--primary) }
