@@ -34,8 +34,9 @@ test "the map shows water just where the rules put it, and a ring on the outlet"
   }
 
   (x, y) = pixel(tab, Spot.of_cell(lake.outlet()))
-  ring = tab.color_at(map, x + 4.0, y)
-  expect (ring.r, ring.g, ring.b) == (255, 122, 26)
+  (frame, ring) = (tab.bounding_box(map), tab.bounding_box(css(".pin .ring")))
+  expect (ring.x + ring.width / 2.0).is_near(frame.x + x, 1.0)
+  expect (ring.y + ring.height / 2.0).is_near(frame.y + y, 1.0)
 }
 
 test "a second finger calls off the first one's drag" {

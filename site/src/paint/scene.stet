@@ -6,11 +6,15 @@ import /site/src/rules/works { Works }
 import ./buildings { paint_handles, paint_house, paint_lost_house, paint_tunnel, paint_wall }
 import ./pen { Pen }
 import ./point { Point }
-import ./water { paint_lake, paint_outlet }
+import ./water { paint_lake, paint_spillway }
 
 // The design with its lakes full, and with handles to drag.
 pub fn paint_plan(pen: Pen, terrain: Terrain, design: Design, works: Works, selected: Part) {
   for lake in works.lakes { paint_lake(pen, works.surface, lake, lake.level) }
+
+  for dam in works.dams {
+    if works.lake(dam.part) is some(lake) { paint_spillway(pen, lake) }
+  }
 
   paint_buildings(pen, terrain, design, works)
   for house in works.flooded() + works.buried() { paint_lost_house(pen, Point.at(house)) }
@@ -18,8 +22,6 @@ pub fn paint_plan(pen: Pen, terrain: Terrain, design: Design, works: Works, sele
   for part in Part.all {
     if design.line(part) is some(line) { paint_handles(pen, line, part == selected) }
   }
-
-  paint_outlets(pen, works)
 }
 
 fn paint_buildings(pen: Pen, terrain: Terrain, design: Design, works: Works) {
@@ -29,11 +31,4 @@ fn paint_buildings(pen: Pen, terrain: Terrain, design: Design, works: Works) {
   }
 
   for house in works.houses { paint_house(pen, Point.at(house), "#fbf3e0", "#8a4b38") }
-}
-
-// These go on last, so that nothing can hide one. A side pond's is smaller.
-fn paint_outlets(pen: Pen, works: Works) {
-  for index, lake in works.lakes {
-    paint_outlet(pen, lake, if works.dams.any(dam => dam.lake == index) { 1.0 } else { 0.5 })
-  }
 }

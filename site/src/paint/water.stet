@@ -1,4 +1,4 @@
-// Lakes, and the marks on their outlets.
+// Lakes, and where they overflow.
 import browser
 import /site/src/rules/grid { cell_count, columns }
 import /site/src/rules/lake { Lake }
@@ -73,16 +73,11 @@ fn fill_deeper(pen: Pen, depths: [(Point, Square)], depth: F64, color: Str) {
   pen.fill()
 }
 
-// A ring on the outlet, and a dwindling trail of dots along the way that the overflow goes.
-pub fn paint_outlet(pen: Pen, lake: Lake, size: F64) {
-  trail = min(lake.spillway.size, 22)
-  for index in 2..trail by 2 {
-    radius = size * (0.42 - 0.012 * F64(index))
+// A dwindling trail of dots along the way that the overflow goes.
+pub fn paint_spillway(pen: Pen, lake: Lake) {
+  for index in 0..min(lake.spillway.size, 22) by 2 {
+    radius = 0.42 - 0.012 * F64(index)
     fill_disc(pen, Point.of_cell(lake.spillway[index]), radius + 0.1, "white")
     fill_disc(pen, Point.of_cell(lake.spillway[index]), radius, outlet_color)
-  }
-
-  for (radius, color) in [(1.05, "white"), (0.85, outlet_color), (0.3, "white")] {
-    fill_disc(pen, Point.of_cell(lake.outlet()), size * radius, color)
   }
 }

@@ -57,11 +57,15 @@
 }
 
 .ring {
-  width: 0.9em;
-  height: 0.9em;
-  border: 0.25em solid var(--outlet);
+  width: 1em;
+  height: 1em;
+  border: 0.3em solid #ff7a1a;
   border-radius: 50%;
+  box-shadow: 0 0 0 1.5px white;
 }
+
+.pin > .ring { translate: -50% -50% }
+.ring.pond { scale: 0.6 }
 
 .ground { margin-left: 0.8em }
 

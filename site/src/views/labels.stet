@@ -49,6 +49,12 @@ pub view Labels(cursor: Spot?) {
       </span>
     </div>
     <div class="scale">"1 km"</div>
+    // These come last, so that nothing can hide one.
+    for index, lake in game.works.lakes key index {
+      <Pin spot={Spot.of_cell(lake.outlet())}>
+        <span class="ring" class.pond={not game.works.dams.any(dam => dam.lake == index)}></span>
+      </Pin>
+    }
   </div>
 }
 
