@@ -5,6 +5,7 @@ import ./views/brief { Brief }
 import ./views/coach { Coach }
 import ./views/map { ValleyMap }
 import ./views/parts { Parts }
+import ./views/timeline { Timeline }
 import ./views/toolbar { Toolbar }
 
 type Shortcut = undo | redo
@@ -33,6 +34,7 @@ view Page() {
     <main>
       <Coach/>
       <ValleyMap/>
+      <Timeline/>
     </main>
     <aside>
       <Brief/>

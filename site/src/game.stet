@@ -1,5 +1,6 @@
 // The valley that's open, and the design that's being drawn on it.
 import extra/undo { History }
+import ./playback
 import ./rules/design { Dam, DamHeight, Design, Part }
 import ./rules/grid { Spot }
 import ./rules/stroke { Stroke }
@@ -22,7 +23,10 @@ pub live draft = @drag?.applied(@valley.terrain, @settled) else @settled
 pub live works = @valley.build(@draft)
 pub live verdict = @works.verdict()
 
-pub fn begin_drag(spot: Spot) { @drag = Stroke(@settled, @selected, spot) }
+pub fn begin_drag(spot: Spot) {
+  playback.stop()
+  @drag = Stroke(@settled, @selected, spot)
+}
 
 pub fn move_drag(spot: Spot) {
   if edit @drag is some(drag) { drag.pointer = spot }
@@ -81,6 +85,7 @@ fn change_to(changed: Design) {
 
 // Every change to the design comes through here.
 fn settle(changed: Design) {
+  playback.stop()
   @settled = changed
   @drag = none
   @tuning = none

@@ -25,6 +25,12 @@ pub fn volume(units: Int) -> Text {
 
 expect [money(1200), volume(3999), volume(50_000)] == ["$1,200M", "999,750 m³", "12.5 million m³"]
 
+pub fn clock(minute: Int) -> Text { "{(minute / 60).zero_pad(2)}:{(minute % 60).zero_pad(2)}" }
+
+pub fn duration(minutes: Int) -> Text { "{minutes / 60} h {minutes % 60} min" }
+
+expect [clock(365), clock(1440), duration(365)] == ["06:05", "24:00", "6 h 5 min"]
+
 pub table spill(kind: Spill) -> Text {
   :over_crest      => "over its crest"
   :round_end       => "round the wall's end"
@@ -72,17 +78,18 @@ pub fn advice(valley: Valley, works: Works, verdict: Verdict) -> Advice {
       "The tunnel misses the lake behind {part.label}",
       "It needs one end in each lake. Drag an end into the water.",
     )
-    :ready(_) => Advice {
-      tone: :good,
-      title: "Ready to run",
-      detail: "Run the day, and see how long the lights stay on in {valley.town().name}.",
-    }
+    :ready(_) => praise(
+      "Ready to run",
+      "Run the day, and see how long the lights stay on in {valley.town().name}.",
+    )
   }
 }
 
-fn tip(title: Str, detail: Str) -> Advice { Advice { tone: :plain, title, detail } }
+pub fn praise(title: Str, detail: Str) -> Advice { Advice { tone: :good, title, detail } }
 
-fn problem(title: Str, detail: Str) -> Advice { Advice { tone: :bad, title, detail } }
+pub fn tip(title: Str, detail: Str) -> Advice { Advice { tone: :plain, title, detail } }
+
+pub fn problem(title: Str, detail: Str) -> Advice { Advice { tone: :bad, title, detail } }
 
 fn houses(valley: Valley, lost: [Spot]) -> Text {
   places = valley.settlements.filter(place => place.houses.any(house => lost.has(house)))

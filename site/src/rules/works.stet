@@ -15,8 +15,11 @@ pub data BuiltDam { part: Part, wall: Wall, lake: Int? }
 
 pub data Tunnel { line: Line, meters: Int, cost: Millions }
 
+// One end of a tunnel, with its dam's lake as it's poured from there.
+pub data Intake { part: Part, mouth: Spot, lake: Lake }
+
 // A design that can run.
-pub data Scheme { plant: Plant, upper_mouth: Spot, lower_mouth: Spot }
+pub data Scheme { plant: Plant, upper: Intake, lower: Intake }
 
 pub type Verdict =
   | floods_houses
@@ -129,23 +132,20 @@ pub fn Works.verdict(self) -> Verdict {
   if (lake_a.level - lake_b.level).abs() < least_drop { return :too_level }
 
   tunnel = @tunnel else return :missing(:tunnel)
-  mouth_a = tunnel.mouth_in(lake_a) else return :tunnel_misses(:dam_a)
-  mouth_b = tunnel.mouth_in(lake_b) else return :tunnel_misses(:dam_b)
-  (upper, lower) = if lake_a.level > lake_b.level { (mouth_a, mouth_b) } else { (mouth_b, mouth_a) }
-  :ready(connect(@surface, tunnel, upper, lower))
+  a = @intake(tunnel, :dam_a) else return :tunnel_misses(:dam_a)
+  b = @intake(tunnel, :dam_b) else return :tunnel_misses(:dam_b)
+  :ready(if lake_a.level > lake_b.level { connect(tunnel, a, b) } else { connect(tunnel, b, a) })
 }
 
-fn Tunnel.mouth_in(self, lake: Lake) -> Spot? {
-  [@line.from, @line.to].first_where(end => lake.covers(end.cell()))
+fn Works.intake(self, tunnel: Tunnel, part: Part) -> Intake? {
+  held = try @lake(part)
+  mouth = try [tunnel.line.from, tunnel.line.to].first_where(end => held.covers(end.cell()))
+  Intake { part, mouth, lake: pour(@surface, mouth.cell()) }
 }
 
 // The machines lose a tenth of the energy, and the tunnel a hundredth for each kilometer.
-fn connect(surface: Surface, tunnel: Tunnel, upper_mouth: Spot, lower_mouth: Spot) -> Scheme {
-  plant = Plant {
-    upper: Reservoir(pour(surface, upper_mouth.cell())),
-    lower: Reservoir(pour(surface, lower_mouth.cell())),
-    efficiency: 900 - tunnel.meters / 100,
-  }
-
-  Scheme { plant, upper_mouth, lower_mouth }
+fn connect(tunnel: Tunnel, take upper: Intake, take lower: Intake) -> Scheme {
+  efficiency = 900 - tunnel.meters / 100
+  plant = Plant { upper: Reservoir(upper.lake), lower: Reservoir(lower.lake), efficiency }
+  Scheme { plant, upper, lower }
 }

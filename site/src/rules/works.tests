@@ -17,7 +17,7 @@ test "two dams and a tunnel make a scheme, whichever dam is higher" {
   expect works.tunnel?.meters == 2500 + 250 and works.cost() == 20 + 6 + 110
 
   :ready(scheme) = works.verdict() else panic("it should be ready")
-  expect scheme.upper_mouth.x == 61 and scheme.plant.efficiency == 873
+  expect scheme.upper.part == :dam_b and scheme.plant.efficiency == 873
   expect scheme.plant.upper.capacity() == 300 and scheme.plant.lower.capacity() == 1400 + 600
 }
 

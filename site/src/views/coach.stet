@@ -1,11 +1,16 @@
 // The line above the map that says what to do next.
 import icons { Icon }
+import /site/src/commentary { comment }
 import /site/src/game
+import /site/src/playback
 import /site/src/words
 
-pub view Coach() {
-  live advice = words.advice(game.valley, game.works, game.verdict)
+live advice = match (game.verdict, playback.outcome, playback.minute) {
+  (:ready(scheme), some(run), some(minute)) => comment(game.valley, scheme, run, minute)
+  else => words.advice(game.valley, game.works, game.verdict)
+}
 
+pub view Coach() {
   <div class="coach tone-{@advice.tone.name}">
     <span class="sign">
       match @advice.tone {
@@ -15,5 +20,8 @@ pub view Coach() {
       }
     </span>
     <p role="status"><strong>{@advice.title}</strong><span>{@advice.detail}</span></p>
+    if playback.minute is not none {
+      <button class="small" on.click={playback.stop()}>"Edit design"</button>
+    }
   </div>
 }

@@ -1,0 +1,56 @@
+// The day that's being watched.
+import ./game
+import ./rules/day { Day, midnight }
+
+const minutes_per_second = 90.0
+
+// The time that's showing. It's none while the player is designing.
+pub var minute: Int? = none
+pub var is_playing = false
+
+// Once one day has been seen to its end, the timeline forecasts the effect of each change.
+pub var has_forecast = false
+
+pub live outcome: Day? = if game.verdict is :ready(scheme) {
+  scheme.plant.run(game.valley.benchmark.peak)
+} else {
+  none
+}
+
+pub fn toggle() {
+  if @minute is none or @minute == midnight { seek(0) }
+  @is_playing = @minute is not none and not @is_playing
+}
+
+pub fn seek(time: Int) {
+  if @outcome is none or game.drag is not none { return }
+  @is_playing = false
+  show(time)
+}
+
+pub fn stop() {
+  @minute = none
+  @is_playing = false
+}
+
+fn show(time: Int) {
+  @minute = time
+  if time < midnight { return }
+  @is_playing = false
+  @has_forecast = true
+}
+
+task play {
+  run while @is_playing
+
+  var clock = F64(@minute else 0)
+  var last_frame = await Window.next_frame()
+  loop {
+    now = await Window.next_frame()
+
+    // A hidden tab gets no frames, so a long gap counts as a short one.
+    clock += min(now - last_frame, 500.0) / 1000.0 * minutes_per_second
+    last_frame = now
+    show(clock.to_int_clamped(0, midnight))
+  }
+}

@@ -1,0 +1,58 @@
+import test_tabs { BrowserTab, css, wait }
+import ./player { advice, draw_scheme, open_game }
+
+with test_tabs
+
+fn reading(tab: BrowserTab) -> List<Text> { tab.texts(css(".reading > *")) }
+
+test "a day can be run once the design is whole, and paused, and run again" {
+  tab = open_game()
+  tab.set_frame_rate(2)
+  expect tab.is_disabled("Run the day") and reading(tab) == ["2,160 MWh needed"]
+  draw_scheme(tab)
+  tab.click("Run the day")
+  wait(1s)
+  expect advice(tab) == "Pumping uphill"
+  tab.click("Pause")
+  paused = reading(tab)
+  wait(3s)
+  expect reading(tab) == paused
+  tab.click("Resume")
+  wait(6s)
+  expect advice(tab) == "The lights are on"
+  wait(12s)
+  expect advice(tab) == "The lights stayed on for all 18 hours"
+  expect reading(tab) == ["24:00", "2,160 of 2,160 MWh"]
+  tab.click("Run the day")
+  expect reading(tab) == ["00:00", "0 of 2,160 MWh"]
+}
+
+// The first hour takes 45% of 180 MW, and the next half hour 70%.
+test "the clock can be set by hand" {
+  tab = open_game()
+  draw_scheme(tab)
+  tab.type("Time of day", "450")
+  expect reading(tab) == ["07:30", "{81 + 63} of 2,160 MWh"]
+  expect tab.count(css(".lit rect")) == 2 and tab.count(css(".unlit rect")) == 0
+}
+
+test "a blackout names the lake that was too small, and a change ends the day" {
+  tab = open_game()
+  draw_scheme(tab)
+  tab.type("Height of Dam A", "40")
+  expect reading(tab) == ["2,160 MWh needed"]
+  tab.type("Time of day", "1440")
+  expect advice(tab) == "Lights out at 17:53, after 11 h 53 min"
+
+  // That's 1,161 by 17:00, and 53 minutes of 153 MW.
+  expect reading(tab)[1] == "1,296 of 2,160 MWh"
+  expect tab.count(css(".lit rect")) == 12 and tab.count(css(".unlit rect")) == 7
+  expect tab.has_text(css(".coach"), "The upper lake gave too little. Raise Dam A")
+
+  tab.click("Run the day")
+  tab.type("Height of Dam A", "51")
+  expect advice(tab) == "Ready to run" and reading(tab)[0] == "Forecast: lit all day"
+  tab.type("Height of Dam B", "25")
+  tab.type("Time of day", "1440")
+  expect tab.has_text(css(".coach"), "The pumps drained the lower lake. Raise Dam B")
+}

@@ -1,0 +1,56 @@
+.timeline {
+  display: grid;
+  grid-template-columns: 170px minmax(0, 1fr);
+  gap: 8px 16px;
+  padding: 12px 14px 8px;
+  border-radius: 0 0 10px 10px;
+  background: var(--panel);
+}
+
+.controls { display: grid; gap: 8px; align-content: start }
+.controls button { min-height: 42px; font-size: 15px; font-weight: 600 }
+
+.reading {
+  display: grid;
+  margin: 0;
+  font-size: 14px;
+  font-variant-numeric: tabular-nums;
+  line-height: 1.35;
+  text-align: center;
+}
+
+.reading span { color: var(--muted-foreground); font-size: 13px }
+
+.chart { position: relative }
+.chart:has(:focus-visible) { outline: 2px solid var(--lamp); outline-offset: 3px }
+svg { display: block; width: 100%; height: 76px; overflow: visible }
+svg * { vector-effect: non-scaling-stroke }
+
+/* The slider lies unseen over the chart, so dragging on the chart moves the clock. */
+input { position: absolute; inset: 0; width: 100%; height: 100%; opacity: 0; cursor: ew-resize }
+input:disabled { cursor: default }
+
+.night { fill: #121c28 }
+.wanted { fill: var(--line) }
+.lit { fill: var(--lamp) }
+.unlit { fill: #8c3640 }
+.stored { fill: none; stroke: #3fa7e6; stroke-width: 2.5 }
+.now { stroke: white; stroke-width: 2 }
+
+.hours {
+  display: grid;
+  grid-template-columns: repeat(4, 1fr);
+  color: var(--muted-foreground);
+  font-size: 12px;
+  line-height: 20px;
+}
+
+.legend { position: absolute; top: -4px; left: 46%; display: flex; gap: 1em; color: var(--lamp); font-size: 11px }
+.legend :first-child { color: var(--water) }
+
+@media (width < 640px) {
+  .timeline { grid-template-columns: minmax(0, 1fr) }
+  .controls { grid-template-columns: 1fr 1fr; align-items: center }
+  .chart { margin-top: 14px }
+  .legend { top: -17px; left: 0 }
+}

@@ -1,0 +1,105 @@
+// The day from midnight to midnight, with its controls.
+import icons { Icon }
+import /site/src/game
+import /site/src/playback
+import /site/src/rules/day { Day, dawn, demand, megawatt_hours_until, midnight }
+import /site/src/words
+
+// The chart's units are minutes across, and percent of the town's peak upward.
+const chart_height = 100
+
+// How much of the day has been revealed.
+live known_until = playback.minute else (if playback.has_forecast { midnight } else { 0 })
+
+pub view Timeline() {
+  <section class="timeline">
+    <div class="controls">
+      <button class="primary" disabled={playback.outcome is none} on.click={playback.toggle()}>
+        if playback.is_playing {
+          <Icon name={icons.pause}/>"Pause"
+        } else {
+          <Icon name={icons.play}/>
+          if (playback.minute else midnight) < midnight { "Resume" } else { "Run the day" }
+        }
+      </button>
+      <Reading/>
+    </div>
+    <div class="chart">
+      <Chart/>
+      <div class="legend"><span>"— Water uphill"</span><span>"▮ Demand"</span></div>
+      <input
+        type="range"
+        aria-label="Time of day"
+        aria-valuetext={words.clock(playback.minute else 0)}
+        min="0"
+        max={midnight}
+        disabled={playback.outcome is none}
+        value={playback.minute else 0}
+        on.input={playback.seek(value)}
+      />
+      <div class="hours">
+        <span>"Pumping"</span><span>"06:00"</span><span>"12:00"</span><span>"18:00"</span>
+      </div>
+    </div>
+  </section>
+}
+
+view Reading() {
+  peak = game.valley.benchmark.peak
+  needed = megawatt_hours_until(peak, midnight).with_commas()
+
+  <p class="reading">
+    if playback.outcome is some(run) and (playback.has_forecast or playback.minute is not none) {
+      <strong>
+        if playback.minute is some(minute) {
+          {words.clock(minute)}
+        } else if run.is_won() {
+          "Forecast: lit all day"
+        } else {
+          "Forecast: out at {words.clock(run.lights_out)}"
+        }
+      </strong>
+      <span>
+        "{megawatt_hours_until(peak, min(@known_until, run.lights_out)).with_commas()} of {needed} MWh"
+      </span>
+    } else {
+      <span>"{needed} MWh needed"</span>
+    }
+  </p>
+}
+
+view Chart() {
+  <svg viewBox="0 0 {midnight} {chart_height}" preserveAspectRatio="none" aria-hidden="true">
+    <rect class="night" width={dawn - 4} height={chart_height}/>
+    <g class="wanted"><Bars from={dawn} until={midnight}/></g>
+    if playback.outcome is some(run) {
+      <g class="lit"><Bars from={dawn} until={min(@known_until, run.lights_out)}/></g>
+      <g class="unlit"><Bars from={run.lights_out} until={@known_until}/></g>
+      <polyline class="stored" points={stored_points(run, @known_until)}/>
+    }
+    if playback.minute is some(minute) {
+      <line class="now" x1={minute} x2={minute} y2={chart_height}/>
+    }
+  </svg>
+}
+
+// The town's demand in each hour, for the part of the day between two times.
+view Bars(from: Int, until: Int) {
+  for hour in 0..24 {
+    (start, end) = (max(hour * 60, from), min(hour * 60 + 56, until))
+    if start >= end { continue }
+    height = demand(chart_height, start)
+    <rect x={start} y={chart_height - height} width={end - start} height={height}/>
+  }
+}
+
+// The water in the upper lake, scaled so that it peaks at the top of the chart.
+fn stored_points(run: Day, until: Int) -> Text {
+  most = F64(max(run.water[dawn].upper, 1))
+  var points = ""
+  for minute in 0..=until by 5 {
+    points.add("{minute},{(98.0 - 96.0 * F64(run.water[minute].upper) / most).to_fixed(1)} ")
+  }
+
+  points
+}
