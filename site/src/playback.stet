@@ -1,5 +1,6 @@
 // The day that's being watched.
 import ./game
+import ./paint/instant { Instant }
 import ./rules/day { Day, midnight }
 
 const minutes_per_second = 90.0
@@ -15,6 +16,11 @@ pub live outcome: Day? = if game.verdict is :ready(scheme) {
   scheme.plant.run(game.valley.benchmark.peak)
 } else {
   none
+}
+
+pub live instant: Instant? = match (game.verdict, @outcome, @minute) {
+  (:ready(scheme), some(run), some(time)) => Instant(scheme.plant, run, time)
+  else => none
 }
 
 pub fn toggle() {

@@ -1,5 +1,6 @@
 import test_tabs { BrowserTab, css, wait }
-import ./player { advice, draw_scheme, open_game }
+import ./player { advice, draw_scheme, in_high_lake, map, open_game, pixel, shows_water }
+import ./rules/grid { Spot }
 
 with test_tabs
 
@@ -55,4 +56,23 @@ test "a blackout names the lake that was too small, and a change ends the day" {
   tab.type("Height of Dam B", "25")
   tab.type("Time of day", "1440")
   expect tab.has_text(css(".coach"), "The pumps drained the lower lake. Raise Dam B")
+}
+
+fn is_town_lit(tab: BrowserTab) -> Bool {
+  (x, y) = pixel(tab, Spot { x: 25, y: 37 })
+  tab.color_at(map, x, y + 1.5).r > 200
+}
+
+test "the map shows the upper lake fill and drain, and then the town go dark" {
+  tab = open_game()
+  draw_scheme(tab)
+  tab.type("Height of Dam A", "40")
+  tab.type("Time of day", "480")
+  expect shows_water(tab, in_high_lake) and is_town_lit(tab)
+  tab.type("Time of day", "{17 * 60 + 52}")
+  expect not shows_water(tab, in_high_lake) and is_town_lit(tab)
+  tab.type("Time of day", "{17 * 60 + 53}")
+  expect not is_town_lit(tab) and tab.count(css(".pin .ring")) == 2
+  tab.click("Edit design")
+  expect shows_water(tab, in_high_lake)
 }

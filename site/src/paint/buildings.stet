@@ -4,7 +4,8 @@ import /site/src/rules/design { Line }
 import /site/src/rules/surface { meter }
 import /site/src/rules/terrain { Terrain }
 import /site/src/rules/wall { Wall }
-import ./pen { Pen, fill_disc, fill_shape, stroke_line }
+import ./instant { Instant }
+import ./pen { Pen, fill_disc, fill_shape, stroke_beads, stroke_line }
 import ./point { Point }
 
 pub const ink = "#1d2733"
@@ -52,6 +53,16 @@ pub fn paint_tunnel(pen: Pen, line: Line) {
   pen.set_line_dash([0.9, 0.9])
   stroke_line(pen, ends, ink, 0.42)
   pen.set_line_dash(List<F64>())
+}
+
+// A pipe from the upper lake to the lower one, with the water moving along it.
+pub fn paint_flow(pen: Pen, route: [Point], width: F64, now: Instant) {
+  stroke_line(pen, route, ink, width)
+  for end in [route[0], route[route.size - 1]] { fill_disc(pen, end, 0.9 * width, ink) }
+
+  if now.flow == 0 { return }
+  speed = if now.flow > 0 { -0.25 } else { 0.25 }
+  stroke_beads(pen, route, "#9be7ff", 0.55 * width, F64(now.minute) * speed)
 }
 
 pub fn paint_handles(pen: Pen, line: Line, is_selected: Bool) {

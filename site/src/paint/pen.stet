@@ -50,3 +50,11 @@ pub fn fill_disc(pen: Pen, center: Point, radius: F64, color: Str) {
   pen.fill_style = color
   pen.fill()
 }
+
+// Dots along a line, which move toward its end as `traveled` grows.
+pub fn stroke_beads(pen: Pen, points: [Point], color: Str, width: F64, traveled: F64) {
+  pen.set_line_dash([width, width * 3.0])
+  pen.line_dash_offset = -traveled * width
+  stroke_line(pen, points, color, width)
+  pen.set_line_dash(List<F64>())
+}

@@ -3,7 +3,8 @@ import browser
 import /site/src/game
 import /site/src/paint/land { paint_land }
 import /site/src/paint/pen { map_pen }
-import /site/src/paint/scene { paint_plan }
+import /site/src/paint/scene { paint_day, paint_plan }
+import /site/src/playback
 import /site/src/rules/grid { Spot, columns, rows }
 import /site/src/rules/stroke { grab }
 import ./labels { Labels }
@@ -45,11 +46,15 @@ fn let_go() {
 
 pub view ValleyMap() {
   task repaint {
-    restart on game.valley.number, game.draft, game.selected
+    restart on game.valley.number, game.draft, game.selected, playback.minute
 
     await next_draw()
     pen = map_pen(document.element("canvas#works")) else return
-    paint_plan(pen, game.valley.terrain, game.draft, game.works, game.selected)
+    if game.verdict is :ready(scheme) and playback.instant is some(now) {
+      paint_day(pen, game.valley, game.draft, game.works, scheme, now)
+    } else {
+      paint_plan(pen, game.valley.terrain, game.draft, game.works, game.selected)
+    }
   }
 
   <div class="map">
