@@ -5,6 +5,7 @@ import ./views/brief { Brief }
 import ./views/coach { Coach }
 import ./views/map { ValleyMap }
 import ./views/parts { Parts }
+import ./views/side_view { SideView }
 import ./views/timeline { Timeline }
 import ./views/toolbar { Toolbar }
 
@@ -39,6 +40,7 @@ view Page() {
     <aside>
       <Brief/>
       <Parts/>
+      <SideView/>
     </aside>
   </div>
 }

@@ -76,3 +76,25 @@ test "the map shows the upper lake fill and drain, and then the town go dark" {
   tab.click("Edit design")
   expect shows_water(tab, in_high_lake)
 }
+
+fn ledger(tab: BrowserTab) -> List<Int> {
+  tab.texts(css(".amount b")).filter_map(text => text.replace(",", "").replace(" m³", "").to_int())
+}
+
+test "the side view shows the water move, and its ledger always has the same total" {
+  tab = open_game()
+  draw_scheme(tab)
+  tab.click("Run the day")
+  tab.click("Pause")
+  [0, all, _] = ledger(tab) else panic("the day should begin with nothing uphill")
+  expect tab.color_at(css("#side"), 115.0, 50.0).b < 100
+
+  for minute in ["90", "1200", "360"] {
+    tab.type("Time of day", minute)
+    [upper, lower, total] = ledger(tab) else panic("the ledger should have three amounts")
+    expect upper > 0 and upper % 250 == 0 and upper + lower == all and total == all
+  }
+
+  expect 6_550_000 <= ledger(tab)[0] < 6_650_000
+  expect tab.color_at(css("#side"), 115.0, 50.0).b == 0xd6
+}

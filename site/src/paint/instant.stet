@@ -13,3 +13,9 @@ pub fn Instant.new(plant: Plant, run: Day, minute: Int) -> Instant {
     is_lit: minute < run.lights_out or run.is_won(),
   }
 }
+
+// A still noon, with both lakes full as they are on the plan.
+pub fn Instant.planned(plant: Plant) -> Instant {
+  (upper_level, lower_level) = (plant.upper.brim(), plant.lower.brim())
+  Instant { minute: 12 * 60, upper_level, lower_level, flow: 0, is_lit: true }
+}
