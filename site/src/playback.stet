@@ -2,6 +2,8 @@
 import ./game
 import ./paint/instant { Instant }
 import ./rules/day { Day, midnight }
+import ./rules/design { Part }
+import ./rules/surface { Height }
 
 const minutes_per_second = 90.0
 
@@ -21,6 +23,12 @@ pub live outcome: Day? = if game.verdict is :ready(scheme) {
 pub live instant: Instant? = match (game.verdict, @outcome, @minute) {
   (:ready(scheme), some(run), some(time)) => Instant(scheme.plant, run, time)
   else => none
+}
+
+// How high a dam's lake stands at the time that's showing.
+pub fn level_behind(part: Part) -> Height? {
+  :ready(scheme) = game.verdict else return none
+  if part == scheme.upper.part { @instant?.upper_level } else { @instant?.lower_level }
 }
 
 pub fn toggle() {

@@ -87,6 +87,7 @@ test "the side view shows the water move, and its ledger always has the same tot
   tab.click("Run the day")
   tab.click("Pause")
   [0, all, _] = ledger(tab) else panic("the day should begin with nothing uphill")
+  expect tab.texts(css(".tag.lake")) == ["Dam A · 544 m", "Dam B · 431 m"]
   expect tab.color_at(css("#side"), 115.0, 50.0).b < 100
 
   for minute in ["90", "1200", "360"] {

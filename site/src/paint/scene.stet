@@ -33,6 +33,8 @@ pub fn paint_plan(pen: Pen, terrain: Terrain, design: Design, works: Works, sele
 
 // The design at work.
 pub fn paint_day(pen: Pen, valley: Valley, design: Design, works: Works, scheme: Scheme, now: Instant) {
+  // The land darkens more than the works do, so that those stay easy to watch.
+  paint_dusk(pen, now.minute, 0.55)
   for pond in works.lakes {
     if pond.covers(scheme.upper.mouth.cell()) or pond.covers(scheme.lower.mouth.cell()) { continue }
     paint_lake(pen, works.surface, pond, pond.level)
@@ -41,7 +43,7 @@ pub fn paint_day(pen: Pen, valley: Valley, design: Design, works: Works, scheme:
   paint_lake(pen, works.surface, scheme.upper.lake, now.upper_level)
   paint_lake(pen, works.surface, scheme.lower.lake, now.lower_level)
   paint_walls(pen, valley.terrain, design, works)
-  paint_dusk(pen, now.minute)
+  paint_dusk(pen, now.minute, 0.2)
 
   station = Point.at(scheme.lower.mouth)
   paint_cable(pen, [station, Point.at(valley.town().center)], now)
@@ -55,8 +57,8 @@ fn paint_walls(pen: Pen, terrain: Terrain, design: Design, works: Works) {
   }
 }
 
-fn paint_dusk(pen: Pen, minute: Int) {
-  pen.global_alpha = 0.62 * darkness(minute)
+fn paint_dusk(pen: Pen, minute: Int, strength: F64) {
+  pen.global_alpha = strength * darkness(minute)
   pen.fill_style = sky_color(minute).css()
   pen.fill_rect(-0.5, -0.5, columns, rows)
   pen.global_alpha = 1

@@ -1,7 +1,7 @@
 // How the light changes through the day.
 import ./color { Color, along }
 
-const night = Color(0x0b1430)
+const night = Color(0x0a1740)
 const twilight = Color(0xe58f6b)
 const noon = Color(0xa9d6f2)
 const skies = [(4.5, night), (6.0, twilight), (7.5, noon), (17.5, noon), (19.0, twilight), (20.5, night)]

@@ -75,5 +75,6 @@
   /* A kilometer is 20 of the map's 144 cells. */
   width: calc(100% * 20 / 144);
   border-bottom: 2px solid;
+  background: rgb(251 248 238 / 0.45);
   text-align: center;
 }

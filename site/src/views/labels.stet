@@ -1,5 +1,6 @@
 // Words on the map. They're markup and not paint, so they stay legible at any size.
 import /site/src/game
+import /site/src/playback
 import /site/src/rules/design { dam_parts }
 import /site/src/rules/grid { Spot, columns, rows }
 import /site/src/rules/spill { spill_of }
@@ -22,7 +23,7 @@ pub view Labels(cursor: Spot?) {
       is_flipped = east.x > columns * 3 / 4
       <Pin spot={if is_flipped { west } else { east }}>
         <span class="tag lake" class.flipped={is_flipped}>
-          "{part.label} · {words.height(lake.level)}"
+          "{part.label} · {words.height(playback.level_behind(part) else lake.level)}"
         </span>
       </Pin>
       if spill_of(game.works, part) is some(:saddle(_) | :off_map(_)) {

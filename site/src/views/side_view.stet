@@ -30,7 +30,7 @@ pub view SideView() {
         water = run.water[minute]
         <Amount label="Upper" units={water.upper}/>
         <Amount label="+ Lower" units={water.lower}/>
-        <Amount label="= Usable water" units={water.upper + water.lower}/>
+        <Amount label="= In reach" units={water.upper + water.lower}/>
       } else if playback.outcome is none {
         "The idea: a high lake, a low lake, and a pipe."
       } else {

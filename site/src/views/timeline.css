@@ -45,12 +45,12 @@ input:disabled { cursor: default }
   line-height: 20px;
 }
 
-.legend { position: absolute; top: -4px; left: 46%; display: flex; gap: 1em; color: var(--lamp); font-size: 11px }
+.legend { position: absolute; right: 0; bottom: 2px; display: flex; gap: 1em; color: var(--lamp); font-size: 11px }
 .legend :first-child { color: var(--water) }
 
 @media (width < 640px) {
   .timeline { grid-template-columns: minmax(0, 1fr) }
   .controls { grid-template-columns: 1fr 1fr; align-items: center }
   .chart { margin-top: 14px }
-  .legend { top: -17px; left: 0 }
+  .legend { inset: -17px auto auto 0 }
 }

@@ -26,7 +26,7 @@ pub view Timeline() {
     </div>
     <div class="chart">
       <Chart/>
-      <div class="legend"><span>"— Water uphill"</span><span>"▮ Demand"</span></div>
+      <div class="legend"><span>"— Stored"</span><span>"▮ Demand"</span></div>
       <input
         type="range"
         aria-label="Time of day"
