@@ -7,7 +7,7 @@ import ./views/map { ValleyMap }
 import ./views/parts { Parts }
 import ./views/side_view { SideView }
 import ./views/timeline { Timeline }
-import ./views/toolbar { Toolbar }
+import ./views/toolbar { Toolbar, ValleyPicker }
 
 type Shortcut = undo | redo
 
@@ -30,6 +30,7 @@ view Page() {
   <div class="page dark" on.keydown={press(event)}>
     <header>
       <h1>"Two Lakes " <em>"and a"</em> " Pipe"</h1>
+      <ValleyPicker/>
       <Toolbar/>
     </header>
     <main>

@@ -4,7 +4,7 @@ import ./rules/valley { Valley }
 import ./rules/works { Scheme }
 import ./words { Advice, praise, problem, tip }
 
-pub fn comment(valley: Valley, scheme: Scheme, run: Day, minute: Int) -> Advice {
+pub fn comment(valley: Valley, scheme: Scheme, cost: Int, run: Day, minute: Int) -> Advice {
   town = valley.town().name
   if minute < dawn and run.flow(minute) > 0 {
     tip("Pumping uphill", "{town} is asleep, and spare wind is lifting water through the tunnel.")
@@ -21,7 +21,19 @@ pub fn comment(valley: Valley, scheme: Scheme, run: Day, minute: Int) -> Advice 
       remedy(scheme, run),
     )
   } else {
-    praise("The lights stayed on for all 18 hours", "Could you do it for less?")
+    praise(
+      "{"★".repeat(valley.stars_for(cost))} The lights stayed on for all 18 hours",
+      next_goal(valley, cost),
+    )
+  }
+}
+
+fn next_goal(valley: Valley, cost: Int) -> Text {
+  match valley.stars_for(cost) {
+    1 => "Save {words.money(cost - valley.budget())} to meet the budget. Is either lake bigger than it needs to be?"
+    2 => "You're within budget. Save {words.money(cost - valley.benchmark.cost + 1)} more to beat the surveyor."
+    else =>
+      "You beat the surveyor by {words.money(valley.benchmark.cost - cost)}. Try another valley."
   }
 }
 

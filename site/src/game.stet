@@ -1,19 +1,23 @@
 // The valley that's open, and the design that's being drawn on it.
+import router
 import extra/undo { History }
 import ./playback
+import ./progress
 import ./rules/design { Dam, DamHeight, Design, Part }
 import ./rules/grid { Spot }
 import ./rules/stroke { Stroke }
-import ./rules/valley { Valley }
+import ./rules/valley { Number, Valley }
 
-pub var valley = Valley(1)
+// The valley that's been asked for, which takes a moment to make.
+pub var wanted: Number = number_in_address() else progress.last_opened()
+pub var valley = Valley(@wanted)
 
 // This is the part that a drag on open ground draws.
 pub var selected = Part.dam_a
 pub var drag: Stroke? = none
 
 // The design, apart from a drag that's under way.
-var settled = Design {}
+var settled = progress.design_for(@wanted)
 pub var history = History<Design>.new()
 
 // A run of changes to this dam's height is one step for Undo.
@@ -22,6 +26,26 @@ var tuning: Part? = none
 pub live draft = @drag?.applied(@valley.terrain, @settled) else @settled
 pub live works = @valley.build(@draft)
 pub live verdict = @works.verdict()
+
+fn number_in_address() -> Number? { Number.of(try router.query("valley")?.to_int()) }
+
+pub fn go_to(number: Number) { @wanted = number }
+
+task open_wanted {
+  restart on @wanted
+
+  if @wanted != @valley.number {
+    // This pause lets the page say that it's busy, and lets quick presses skip valleys.
+    await sleep(200ms)
+    @valley = Valley(@wanted)
+    @history.clear()
+    playback.forget()
+    settle(progress.design_for(@wanted))
+    router.replace("?valley={@wanted}")
+  }
+
+  select_missing()
+}
 
 pub fn begin_drag(spot: Spot) {
   playback.stop()
@@ -89,4 +113,5 @@ fn settle(changed: Design) {
   @settled = changed
   @drag = none
   @tuning = none
+  progress.save_design(@valley.number, changed)
 }

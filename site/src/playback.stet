@@ -1,6 +1,7 @@
 // The day that's being watched.
 import ./game
 import ./paint/instant { Instant }
+import ./progress
 import ./rules/day { Day, midnight }
 import ./rules/design { Part }
 import ./rules/surface { Height }
@@ -47,11 +48,16 @@ pub fn stop() {
   @is_playing = false
 }
 
+pub fn forget() { @has_forecast = false }
+
 fn show(time: Int) {
   @minute = time
   if time < midnight { return }
   @is_playing = false
   @has_forecast = true
+  if @outcome is some(run) and run.is_won() {
+    progress.save_win(game.valley.number, game.works.cost())
+  }
 }
 
 task play {

@@ -22,7 +22,7 @@ test "a day can be run once the design is whole, and paused, and run again" {
   wait(6s)
   expect advice(tab) == "The lights are on"
   wait(12s)
-  expect advice(tab) == "The lights stayed on for all 18 hours"
+  expect advice(tab) == "★★ The lights stayed on for all 18 hours"
   expect reading(tab) == ["24:00", "2,160 of 2,160 MWh"]
   tab.click("Run the day")
   expect reading(tab) == ["00:00", "0 of 2,160 MWh"]

@@ -45,7 +45,12 @@ fn paint_sky(pen: Pen, minute: Int) {
   pen.fill_style = sky_color(minute).css()
   pen.fill_rect(0, 0, width, height)
   for star in 1..28 {
-    fill_disc(pen, at(F64(star * 137 % 340), F64(star * star * 31 % 97)), 0.7, "rgb(255 255 255 / {darkness(minute)})")
+    fill_disc(
+      pen,
+      at(F64(star * 137 % 340), F64(star * star * 31 % 97)),
+      0.7,
+      "rgb(255 255 255 / {darkness(minute)})",
+    )
   }
 
   daylight = (F64(minute) / 60.0 - 5.5) / 14.0
@@ -110,6 +115,11 @@ fn paint_town(pen: Pen, is_lit: Bool) {
   size = 11.0
   pen.scale(size, size)
   for x in [297.0, 312.0, 327.0] {
-    paint_house(pen, at(x, bottom - 6.0) / size, if is_lit { lamplight } else { "#566070" }, "#7b4636")
+    paint_house(
+      pen,
+      at(x, bottom - 6.0) / size,
+      if is_lit { lamplight } else { "#566070" },
+      "#7b4636",
+    )
   }
 }

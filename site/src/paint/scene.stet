@@ -5,7 +5,10 @@ import /site/src/rules/grid { columns, rows }
 import /site/src/rules/terrain { Terrain }
 import /site/src/rules/valley { Valley }
 import /site/src/rules/works { Scheme, Works }
-import ./buildings { ink, lamplight, paint_flow, paint_handles, paint_house, paint_lost_house, paint_tunnel, paint_wall }
+import ./buildings {
+  ink, lamplight, paint_flow, paint_handles, paint_house, paint_lost_house, paint_tunnel,
+  paint_wall,
+}
 import ./instant { Instant }
 import ./pen { Pen, fill_disc, stroke_beads, stroke_line }
 import ./point { Point }
@@ -32,7 +35,14 @@ pub fn paint_plan(pen: Pen, terrain: Terrain, design: Design, works: Works, sele
 }
 
 // The design at work.
-pub fn paint_day(pen: Pen, valley: Valley, design: Design, works: Works, scheme: Scheme, now: Instant) {
+pub fn paint_day(
+  pen: Pen,
+  valley: Valley,
+  design: Design,
+  works: Works,
+  scheme: Scheme,
+  now: Instant,
+) {
   // The land darkens more than the works do, so that those stay easy to watch.
   paint_dusk(pen, now.minute, 0.55)
   for pond in works.lakes {
@@ -66,7 +76,9 @@ fn paint_dusk(pen: Pen, minute: Int, strength: F64) {
 
 fn paint_cable(pen: Pen, route: [Point], now: Instant) {
   stroke_line(pen, route, "rgb(29 39 51 / 0.75)", 0.55)
-  if now.flow < 0 { stroke_beads(pen, route, lamplight, 0.4, F64(now.minute) * 0.3) }
+  if now.flow < 0 {
+    stroke_beads(pen, route, lamplight, 0.4, F64(now.minute) * 0.3)
+  }
 }
 
 fn paint_windows(pen: Pen, works: Works, now: Instant) {

@@ -4,7 +4,15 @@ import ./color { Color, along }
 const night = Color(0x0a1740)
 const twilight = Color(0xe58f6b)
 const noon = Color(0xa9d6f2)
-const skies = [(4.5, night), (6.0, twilight), (7.5, noon), (17.5, noon), (19.0, twilight), (20.5, night)]
+
+const skies = [
+  (4.5, night),
+  (6.0, twilight),
+  (7.5, noon),
+  (17.5, noon),
+  (19.0, twilight),
+  (20.5, night),
+]
 
 pub fn sky_color(minute: Int) -> Color { along(skies, F64(minute) / 60.0) }
 

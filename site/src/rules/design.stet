@@ -1,4 +1,5 @@
 // What the player has drawn.
+import json { Json }
 import ./grid { Spot }
 
 pub const lowest_dam = 5
@@ -8,8 +9,13 @@ pub const tallest_dam = 120
 pub type DamHeight = Int where lowest_dam <= it <= tallest_dam
 
 pub data Line { from: Spot, to: Spot } where from != to
+pub Line is Json
+
 pub data Dam { line: Line, height: DamHeight }
+pub Dam is Json
+
 pub data Design { dam_a: Dam? = none, dam_b: Dam? = none, tunnel: Line? = none }
+pub Design is Json
 
 pub table Part | label: Str {
   dam_a        | "Dam A"

@@ -1,4 +1,5 @@
 // Places on the game's map, which is always the same size.
+import json { Json }
 import ./surface { Cell }
 
 pub const columns = 144
@@ -10,6 +11,7 @@ pub type Column = Int where 0 <= it < columns
 pub type Row = Int where 0 <= it < rows
 
 pub data Spot { x: Column, y: Row }
+pub Spot is Json
 
 pub fn Spot.of_cell(cell: Cell) -> Spot { Spot { x: cell % columns, y: cell / columns } }
 

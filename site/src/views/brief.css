@@ -15,3 +15,9 @@ p { margin: 0; color: var(--muted-foreground); font-size: 13px; line-height: 1.4
 progress { grid-column: 1 / -1; width: 100% }
 progress::-webkit-progress-value { background: var(--primary) }
 progress::-moz-progress-bar { background: var(--primary) }
+
+ul { margin: 0; padding: 0; font-size: 13.5px; list-style: none }
+li { display: flex; gap: 8px; align-items: center; margin: 0 }
+li span { font-size: 17px; line-height: 1.25 }
+.met { color: var(--lamp) }
+small { margin-left: 6px; color: var(--muted-foreground) }

@@ -6,7 +6,8 @@ import /site/src/playback
 import /site/src/words
 
 live advice = match (game.verdict, playback.outcome, playback.minute) {
-  (:ready(scheme), some(run), some(minute)) => comment(game.valley, scheme, run, minute)
+  (:ready(scheme), some(run), some(minute)) =>
+    comment(game.valley, scheme, game.works.cost(), run, minute)
   else => words.advice(game.valley, game.works, game.verdict)
 }
 

@@ -19,3 +19,13 @@ canvas {
 }
 
 #works.grabbable { cursor: grab }
+
+.busy {
+  position: absolute;
+  inset: 0;
+  display: grid;
+  place-content: center;
+  margin: 0;
+  background: rgb(14 22 32 / 0.75);
+  font: italic 28px var(--font-heading);
+}

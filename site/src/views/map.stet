@@ -83,5 +83,6 @@ pub view ValleyMap() {
       on.keydown.escape={let_go()}
     ></canvas>
     <Labels cursor={@cursor}/>
+    if game.wanted != game.valley.number { <p class="busy">"Surveying…"</p> }
   </div>
 }

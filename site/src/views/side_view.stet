@@ -11,7 +11,9 @@ import /site/src/rules/reservoir { Reservoir, cubic_meters_per_unit }
 // This shows the idea until the player has a scheme of their own.
 const example = Plant { upper: example_lake(900), lower: example_lake(0), efficiency: 900 }
 
-fn example_lake(floor: Int) -> Reservoir { Reservoir { floor, volumes: List.filled_by(400, n => n * n) } }
+fn example_lake(floor: Int) -> Reservoir {
+  Reservoir { floor, volumes: List.filled_by(400, n => n * n) }
+}
 
 pub view SideView() {
   task repaint {
@@ -24,7 +26,13 @@ pub view SideView() {
   }
 
   <figure>
-    <canvas id="side" width="1020" height="450" role="img" aria-label="Two lakes and a tunnel, from the side"></canvas>
+    <canvas
+      id="side"
+      width="1020"
+      height="450"
+      role="img"
+      aria-label="Two lakes and a tunnel, from the side"
+    ></canvas>
     <figcaption>
       if playback.outcome is some(run) and playback.minute is some(minute) {
         water = run.water[minute]

@@ -1,9 +1,33 @@
 import icons { Icon }
 import /site/src/game
 import /site/src/rules/design { Design }
+import /site/src/rules/settlement { valley_name }
+import /site/src/rules/valley { last_valley }
+
+pub view ValleyPicker() {
+  <nav aria-label="Valleys">
+    <button
+      class="ghost icon"
+      aria-label="Previous valley"
+      disabled={game.wanted == 1}
+      on.click={game.go_to(game.wanted - 1)}
+    >
+      <Icon name={icons.chevron_left}/>
+    </button>
+    <span><small>"Valley {game.wanted} "</small>{valley_name(game.wanted)}</span>
+    <button
+      class="ghost icon"
+      aria-label="Next valley"
+      disabled={game.wanted == last_valley}
+      on.click={game.go_to(game.wanted + 1)}
+    >
+      <Icon name={icons.chevron_right}/>
+    </button>
+  </nav>
+}
 
 pub view Toolbar() {
-  <div class="row" style.gap="2px">
+  <div class="tools">
     <button class="ghost" disabled={not game.history.can_undo()} on.click={game.step_back()}>
       <Icon name={icons.undo_2}/>"Undo"
     </button>

@@ -1,0 +1,37 @@
+// What the browser remembers between visits.
+import json { Json }
+import storage
+import ./rules/design { Design }
+import ./rules/valley { Number }
+import ./rules/wall { Millions }
+
+data Attempt { design: Design = Design {}, best_cost: Millions? = none }
+Attempt is Json
+
+data Progress { last_opened: Number = 1, attempts: Map<Int, Attempt> = Map() }
+Progress is Json
+
+live saved = storage.slot("two-lakes", Progress {})
+
+pub fn last_opened() -> Number { @saved.value.last_opened }
+
+pub fn design_for(number: Number) -> Design {
+  @saved.value.attempts.get(number)?.design else Design {}
+}
+
+// The price of the cheapest design that has lit this valley all day.
+pub fn best_cost(number: Number) -> Millions? { @saved.value.attempts.get(number)?.best_cost }
+
+pub fn save_design(number: Number, drawn: Design) {
+  @saved.change(it => {
+    it.last_opened = number
+    it.attempts.get_or_insert(number, Attempt {}).design = drawn
+  })
+}
+
+pub fn save_win(number: Number, cost: Millions) {
+  @saved.change(it => {
+    edit attempt = it.attempts.get_or_insert(number, Attempt {})
+    attempt.best_cost = min(cost, attempt.best_cost else cost)
+  })
+}

@@ -1,0 +1,56 @@
+import test_tabs { BrowserTab, css, wait }
+import ./player { advice, draw, draw_scheme, low_dam, open_game, total }
+
+with test_tabs
+
+fn finish_day(tab: BrowserTab, lower_height: Int) -> Text {
+  tab.type("Height of Dam B", "{lower_height}")
+  tab.type("Time of day", "1440")
+  tab.texts(css(".coach p span")).join("")
+}
+
+test "stars come from finishing a day, and a dearer win doesn't take them away" {
+  tab = open_game()
+  draw_scheme(tab)
+  _ = finish_day(tab, 20)
+  expect tab.count(css(".met")) == 0
+  expect finish_day(tab, 100).starts_with("Save ${371 - 219}M to meet the budget.")
+  expect tab.count(css(".met")) == 1
+  expect finish_day(tab, 37) == "You beat the surveyor by $7M. Try another valley."
+  expect total(tab) == "$168M"
+  expect finish_day(tab, 57).ends_with("Save ${202 - 174}M more to beat the surveyor.")
+  tab.reload()
+  expect tab.count(css(".met")) == 3 and tab.is_visible("Best so far: $168M")
+  expect total(tab) == "$202M"
+}
+
+test "each valley keeps its own design, and leaving one ends its day and its history" {
+  tab = open_game()
+  draw_scheme(tab)
+  tab.type("Time of day", "1440")
+  tab.click("Next valley")
+  wait(1s)
+  expect tab.address().ends_with("?valley=2") and advice(tab) == "Dam a high valley"
+  expect tab.is_disabled("Undo") and tab.count(css(".met")) == 0
+  expect tab.attribute("Draw Dam A", "aria-pressed") == "true"
+  tab.click("Previous valley")
+  wait(1s)
+  expect total(tab) == "$202M" and advice(tab) == "Ready to run"
+}
+
+test "a half-drawn design carries on after a reload" {
+  tab = open_game()
+  draw(tab, low_dam)
+  tab.reload()
+  expect total(tab) == "$57M" and tab.attribute("Draw Dam B", "aria-pressed") == "true"
+}
+
+test "two tabs keep each other's work, and a bad address opens the last valley" {
+  (first, second) = (open_game("/?valley=1"), open_game("/?valley=3"))
+  draw(first, low_dam)
+  draw(second, low_dam)
+  first.reload()
+  expect total(first) == "$57M"
+  first.visit("/?valley=1000")
+  expect first.texts(css("nav span")) == ["Valley 3 Dun Fells"]
+}

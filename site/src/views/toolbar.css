@@ -1,0 +1,9 @@
+nav { display: flex; align-items: center; border-radius: 10px; background: var(--panel) }
+nav span { flex: 1; min-width: 11em; font-weight: 600; text-align: center }
+small { margin-right: 4px; color: var(--muted-foreground); font-weight: 400 }
+.tools { display: flex; justify-content: space-between }
+
+@media (width < 640px) {
+  nav, .tools { width: 100% }
+  .tools button { gap: 4px; padding-inline: 6px }
+}
