@@ -129,3 +129,16 @@ test "a chosen card's part is redrawn, and Undo in the middle of a drag ends tha
   tab.pointer_up()
   expect total(tab) == "$57M"
 }
+
+test "a newcomer is shown two sites, and each hint goes when it's taken" {
+  tab = open_game()
+  expect tab.count(css(".hint")) == 2
+  draw(tab, low_dam)
+  expect tab.count(css(".hint")) == 1
+  tab.click("Hints")
+  expect tab.count(css(".hint")) == 0
+  tab.click("Help")
+  expect tab.count(role(:dialog)) == 1
+  tab.click("Back to the map")
+  expect tab.count(role(:dialog)) == 0
+}

@@ -71,3 +71,11 @@ pub fn paint_handles(pen: Pen, line: Line, is_selected: Bool) {
     fill_disc(pen, Point.at(end), 0.6, if is_selected { lamplight } else { "white" })
   }
 }
+
+// The ghost of a dam, for the player to trace.
+pub fn paint_hint(pen: Pen, line: Line) {
+  ends = [Point.at(line.from), Point.at(line.to)]
+  stroke_line(pen, ends, "rgb(29 39 51 / 0.6)", 1.7)
+  stroke_beads(pen, ends, lamplight, 0.3, 0.0)
+  for end in ends { fill_disc(pen, end, 0.55, lamplight) }
+}

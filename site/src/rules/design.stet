@@ -31,6 +31,8 @@ pub fn Line.between(from: Spot, to: Spot) -> Line? {
 
 pub fn Line.meters(self) -> Int { @from.meters_to(@to) }
 
+pub fn Line.middle(self) -> Spot { Spot { x: (@from.x + @to.x) / 2, y: (@from.y + @to.y) / 2 } }
+
 pub fn Line.spots(self) -> List<Spot> { @from.line_to(@to) }
 
 pub fn Design.dam(self, part: Part) -> Dam? {

@@ -28,6 +28,7 @@
 }
 
 .tag.flipped { translate: calc(-100% - 1em) -50% }
+.tag.hint { background: var(--lamp); color: #2a1f00 }
 .tag.outlet { background: var(--outlet); color: #2a1200 }
 
 .pulse {

@@ -1,7 +1,8 @@
 // Words on the map. They're markup and not paint, so they stay legible at any size.
 import /site/src/game
+import /site/src/hints
 import /site/src/playback
-import /site/src/rules/design { dam_parts }
+import /site/src/rules/design { Line, Part, dam_parts }
 import /site/src/rules/grid { Spot, columns, rows }
 import /site/src/rules/spill { spill_of }
 import /site/src/words
@@ -12,33 +13,10 @@ pub view Labels(cursor: Spot?) {
       south = place.houses.map(house => house.y).max() else continue
       <Pin spot={Spot { x: place.center.x, y: south }}><span class="place">{place.name}</span></Pin>
     }
-    for part in dam_parts {
-      lake = game.works.lake(part) else continue
-      line = game.draft.line(part) else continue
-      (west, east) = if line.from.x <= line.to.x {
-        (line.from, line.to)
-      } else {
-        (line.to, line.from)
-      }
-      is_flipped = east.x > columns * 3 / 4
-      <Pin spot={if is_flipped { west } else { east }}>
-        <span class="tag lake" class.flipped={is_flipped}>
-          "{part.label} · {words.height(playback.level_behind(part) else lake.level)}"
-        </span>
-      </Pin>
-      if spill_of(game.works, part) is some(:saddle(_) | :off_map(_)) {
-        outlet = Spot.of_cell(lake.outlet())
-        <Pin spot={outlet}>
-          <span class="pulse"></span>
-          <span
-            class="tag outlet"
-            class.flipped={outlet.x > columns * 3 / 4 or columns / 4 < outlet.x < east.x}
-          >
-            "Spills here"
-          </span>
-        </Pin>
-      }
+    for index, line in hints.lines key index {
+      <Tag spots={[line.from, line.to]} kind="hint">"Try a dam here"</Tag>
     }
+    for part in dam_parts { <DamTags part={part}/> }
     <div class="key">
       <span class="ring"></span>"Lowest outlet"
       <span class="ground">
@@ -57,6 +35,27 @@ pub view Labels(cursor: Spot?) {
       </Pin>
     }
   </div>
+}
+
+view DamTags(part: Part) {
+  lake = game.works.lake(part) else return
+  line = game.draft.line(part) else return
+  <Tag spots={[line.from, line.to]} kind="lake">
+    "{part.label} · {words.height(playback.level_behind(part) else lake.level)}"
+  </Tag>
+  // An outlet that's far from its dam is easy to overlook.
+  if spill_of(game.works, part) is some(:saddle(meters) | :off_map(meters)) {
+    outlet = Spot.of_cell(lake.outlet())
+    <Pin spot={outlet}><span class="pulse"></span></Pin>
+    if meters >= 500 { <Tag spots={[outlet]} kind="outlet">"Spills here"</Tag> }
+  }
+}
+
+// A tag goes to the east of its spots, unless that would run off the map.
+view Tag(spots: [Spot], kind: Literal, children: view()) {
+  is_flipped = spots.any(spot => spot.x > columns * 3 / 4)
+  beside = spots.max_by(spot => if is_flipped { -spot.x } else { spot.x }) else return
+  <Pin spot={beside}><span class="tag {kind}" class.flipped={is_flipped and beside.x > columns / 4}>children()</span></Pin>
 }
 
 view Pin(spot: Spot, children: view()) {

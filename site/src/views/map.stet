@@ -1,6 +1,8 @@
 // The map, and the drags that draw on it.
 import browser
 import /site/src/game
+import /site/src/hints
+import /site/src/paint/buildings { paint_hint }
 import /site/src/paint/land { paint_land }
 import /site/src/paint/pen { map_pen }
 import /site/src/paint/scene { paint_day, paint_plan }
@@ -46,7 +48,7 @@ fn let_go() {
 
 pub view ValleyMap() {
   task repaint {
-    restart on game.valley.number, game.draft, game.selected, playback.minute
+    restart on game.valley.number, game.draft, game.selected, playback.minute, hints.lines
 
     await next_draw()
     pen = map_pen(document.element("canvas#works")) else return
@@ -54,6 +56,7 @@ pub view ValleyMap() {
       paint_day(pen, game.valley, game.draft, game.works, scheme, now)
     } else {
       paint_plan(pen, game.valley.terrain, game.draft, game.works, game.selected)
+      for line in hints.lines { paint_hint(pen, line) }
     }
   }
 

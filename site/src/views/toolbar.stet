@@ -1,8 +1,10 @@
 import icons { Icon }
 import /site/src/game
+import /site/src/hints
 import /site/src/rules/design { Design }
 import /site/src/rules/settlement { valley_name }
 import /site/src/rules/valley { last_valley }
+import ./help { Help }
 
 pub view ValleyPicker() {
   <nav aria-label="Valleys">
@@ -27,6 +29,8 @@ pub view ValleyPicker() {
 }
 
 pub view Toolbar() {
+  var shows_help = false
+
   <div class="tools">
     <button class="ghost" disabled={not game.history.can_undo()} on.click={game.step_back()}>
       <Icon name={icons.undo_2}/>"Undo"
@@ -37,5 +41,10 @@ pub view Toolbar() {
     <button class="ghost" disabled={game.draft == Design {}} on.click={game.clear()}>
       <Icon name={icons.eraser}/>"Clear"
     </button>
+    <button class="ghost" aria-pressed={hints.are_on} on.click={hints.toggle()}>
+      <Icon name={icons.binoculars}/>"Hints"
+    </button>
+    <button class="ghost" on.click={@shows_help = true}><Icon name={icons.book_open}/>"Help"</button>
   </div>
+  if @shows_help { <Help on.close={@shows_help = false}/> }
 }
