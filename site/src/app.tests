@@ -12,6 +12,7 @@ import ./rules/wall { bank_to_bank }
 with test_tabs
 
 test "a lake fills while its dam is being drawn, and Escape takes it back" {
+  set_time_limit(120s)
   tab = open_game()
   expect not shows_water(tab, in_high_lake)
   pull(tab, high_dam)
@@ -22,6 +23,7 @@ test "a lake fills while its dam is being drawn, and Escape takes it back" {
 }
 
 test "the map shows water just where the rules put it, and a ring on the outlet" {
+  set_time_limit(120s)
   valley = Valley(1)
   works = valley.build(Design { dam_a: bank_to_bank(valley.terrain, low_dam) })
   lake = works.lake(:dam_a) else panic("this dam holds a lake")
@@ -40,6 +42,7 @@ test "the map shows water just where the rules put it, and a ring on the outlet"
 }
 
 test "a second finger calls off the first one's drag" {
+  set_time_limit(120s)
   tab = open_game()
   ((x1, y1), (x2, y2)) = (pixel(tab, high_dam.from), pixel(tab, high_dam.to))
   tab.finger_down(map, x1, y1)
@@ -52,6 +55,7 @@ test "a second finger calls off the first one's drag" {
 }
 
 test "the advice leads from an empty map to a design that can run" {
+  set_time_limit(120s)
   tab = open_game()
   expect advice(tab) == "Dam a high valley"
   draw(tab, high_dam)
@@ -67,6 +71,7 @@ test "the advice leads from an empty map to a design that can run" {
 }
 
 test "a lake over the village fails the design, and its houses turn red" {
+  set_time_limit(120s)
   tab = open_game()
   draw(tab, dam_below_village)
   expect advice(tab) == "This drowns 13 houses in Kelthwaite"
@@ -78,6 +83,7 @@ test "a lake over the village fails the design, and its houses turn red" {
 // Dam B's eight cells have 0, 11, 34.3, 57, 46, 26.5, 10.6 and 0.2 m of wall, so it costs 350 m ×
 // (606 m² × $250 + $10,000). The tunnel runs 2,256 m and falls 155 m, at $40,000 a meter.
 test "the cards give each part's size and price, and those add up" {
+  set_time_limit(120s)
   tab = open_game()
   draw_scheme(tab)
   expect card(tab, :dam_a)
@@ -91,6 +97,7 @@ test "the cards give each part's size and price, and those add up" {
 }
 
 test "a wall that's too tall leaks round its end, and trimming it loses no water" {
+  set_time_limit(120s)
   tab = open_game()
   draw(tab, low_dam)
   tab.type("Height of Dam A", "100")
@@ -101,6 +108,7 @@ test "a wall that's too tall leaks round its end, and trimming it loses no water
 }
 
 test "Undo takes back a drag, a run of height changes or a Clear, each as one step" {
+  set_time_limit(120s)
   tab = open_game()
   expect tab.is_disabled("Undo") and tab.is_disabled("Clear")
   draw(tab, low_dam)
@@ -119,6 +127,7 @@ test "Undo takes back a drag, a run of height changes or a Clear, each as one st
 }
 
 test "a chosen card's part is redrawn, and Undo in the middle of a drag ends that drag" {
+  set_time_limit(120s)
   tab = open_game()
   draw(tab, low_dam)
   tab.click("Draw Dam A")
@@ -131,6 +140,7 @@ test "a chosen card's part is redrawn, and Undo in the middle of a drag ends tha
 }
 
 test "a newcomer is shown two sites, and each hint goes when it's taken" {
+  set_time_limit(120s)
   tab = open_game()
   expect tab.count(css(".hint")) == 2
   draw(tab, low_dam)

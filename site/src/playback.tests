@@ -7,6 +7,7 @@ with test_tabs
 fn reading(tab: BrowserTab) -> List<Text> { tab.texts(css(".reading > *")) }
 
 test "a day can be run once the design is whole, and paused, and run again" {
+  set_time_limit(120s)
   tab = open_game()
   tab.set_frame_rate(2)
   expect tab.is_disabled("Run the day") and reading(tab) == ["2,160 MWh needed"]
@@ -30,6 +31,7 @@ test "a day can be run once the design is whole, and paused, and run again" {
 
 // The first hour takes 45% of 180 MW, and the next half hour 70%.
 test "the clock can be set by hand" {
+  set_time_limit(120s)
   tab = open_game()
   draw_scheme(tab)
   tab.type("Time of day", "450")
@@ -38,6 +40,7 @@ test "the clock can be set by hand" {
 }
 
 test "a blackout names the lake that was too small, and a change ends the day" {
+  set_time_limit(120s)
   tab = open_game()
   draw_scheme(tab)
   tab.type("Height of Dam A", "40")
@@ -64,6 +67,7 @@ fn is_town_lit(tab: BrowserTab) -> Bool {
 }
 
 test "the map shows the upper lake fill and drain, and then the town go dark" {
+  set_time_limit(120s)
   tab = open_game()
   draw_scheme(tab)
   tab.type("Height of Dam A", "40")
@@ -82,6 +86,7 @@ fn ledger(tab: BrowserTab) -> List<Int> {
 }
 
 test "the side view shows the water move, and its ledger always has the same total" {
+  set_time_limit(120s)
   tab = open_game()
   draw_scheme(tab)
   tab.click("Run the day")

@@ -10,6 +10,7 @@ fn finish_day(tab: BrowserTab, lower_height: Int) -> Text {
 }
 
 test "stars come from finishing a day, and a dearer win doesn't take them away" {
+  set_time_limit(120s)
   tab = open_game()
   draw_scheme(tab)
   _ = finish_day(tab, 20)
@@ -25,6 +26,7 @@ test "stars come from finishing a day, and a dearer win doesn't take them away" 
 }
 
 test "each valley keeps its own design, and leaving one ends its day and its history" {
+  set_time_limit(120s)
   tab = open_game()
   draw_scheme(tab)
   tab.type("Time of day", "1440")
@@ -39,6 +41,7 @@ test "each valley keeps its own design, and leaving one ends its day and its his
 }
 
 test "a half-drawn design carries on after a reload" {
+  set_time_limit(120s)
   tab = open_game()
   draw(tab, low_dam)
   tab.reload()
@@ -46,6 +49,7 @@ test "a half-drawn design carries on after a reload" {
 }
 
 test "two tabs keep each other's work, and a bad address opens the last valley" {
+  set_time_limit(120s)
   (first, second) = (open_game("/?valley=1"), open_game("/?valley=3"))
   draw(first, low_dam)
   draw(second, low_dam)

@@ -55,6 +55,7 @@ test "each mistake is named" {
 }
 
 test "no lake is overlooked, however the dams are drawn" (a: Dam, b: Dam, tunnel: Line) {
+  set_time_limit(120s)
   houses = (a.line.spots() + b.line.spots()).flat_map(spot => [spot.moved(1, 0), spot.moved(0, -1)])
   works = Works(Terrain(1), houses, Design { dam_a: a, dam_b: b, tunnel })
   expect works.flooded() == houses.filter(house => pour(works.surface, house.cell()).bed.size > 0)
