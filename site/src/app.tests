@@ -152,3 +152,16 @@ test "a newcomer is shown two sites, and each hint goes when it's taken" {
   tab.click("Back to the map")
   expect tab.count(role(:dialog)) == 0
 }
+
+test "a dam can be drawn with the keys alone" {
+  set_time_limit(120s)
+  tab = open_game()
+  tab.focus(map)
+
+  // The cursor starts at (72, 48), and this dam runs from (64, 64) to (57, 64).
+  for key in ["shift+left", "shift+down", "shift+down", "enter", "shift+left", "right", "enter"] {
+    tab.press(key)
+  }
+
+  expect total(tab) == "$57M" and not tab.is_disabled("Undo")
+}

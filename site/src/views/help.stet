@@ -25,6 +25,10 @@ pub view Help(on.close) {
         "then the water has to last until midnight. Twice the drop needs half the water."
       </li>
     </ol>
+    <p class="muted">
+      "With the map in focus, the arrow keys move, faster with Shift. Enter begins or ends a line, "
+      "and Escape calls it off."
+    </p>
     <button class="primary" on.click={on.close()}>"Back to the map"</button>
   </Dialog>
 }

@@ -79,3 +79,5 @@
   background: rgb(251 248 238 / 0.45);
   text-align: center;
 }
+
+.sight { inset: -0.7em; border: 2px solid white; outline: 2px solid #1d2733 }

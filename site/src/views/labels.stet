@@ -5,9 +5,10 @@ import /site/src/playback
 import /site/src/rules/design { Line, Part, dam_parts }
 import /site/src/rules/grid { Spot, columns, rows }
 import /site/src/rules/spill { spill_of }
+import /site/src/steering
 import /site/src/words
 
-pub view Labels(cursor: Spot?) {
+pub view Labels() {
   <div class="labels">
     for place in game.valley.settlements key place.name {
       south = place.houses.map(house => house.y).max() else continue
@@ -20,7 +21,7 @@ pub view Labels(cursor: Spot?) {
     <div class="key">
       <span class="ring"></span>"Lowest outlet"
       <span class="ground">
-        if cursor is some(spot) {
+        if steering.cursor is some(spot) {
           "Ground {words.height(game.valley.terrain.height(spot))}"
         } else {
           "20 m contours"
@@ -28,6 +29,9 @@ pub view Labels(cursor: Spot?) {
       </span>
     </div>
     <div class="scale">"1 km"</div>
+    if steering.is_by_keys and steering.cursor is some(spot) {
+      <Pin spot={spot}><span class="sight"></span></Pin>
+    }
     // These come last, so that nothing can hide one.
     for index, lake in game.works.lakes key index {
       <Pin spot={Spot.of_cell(lake.outlet())}>
