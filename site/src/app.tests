@@ -165,3 +165,15 @@ test "a dam can be drawn with the keys alone" {
 
   expect total(tab) == "$57M" and not tab.is_disabled("Undo")
 }
+
+test "a tunnel can start in the water beside a dam's end, and isn't scolded on its way" {
+  set_time_limit(120s)
+  tab = open_game()
+  draw(tab, high_dam)
+  draw(tab, low_dam)
+  pull(tab, line(69, 25, 64, 50))
+  expect advice(tab) == "Keep going"
+  point(tab, in_low_lake)
+  tab.pointer_up()
+  expect advice(tab) == "Ready to run"
+}

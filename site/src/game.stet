@@ -44,12 +44,12 @@ task open_wanted {
     router.replace("?valley={@wanted}")
   }
 
-  select_missing()
+  select_needed()
 }
 
-pub fn begin_drag(spot: Spot) {
+pub fn begin_drag(begun: Stroke) {
   playback.stop()
-  @drag = Stroke(@settled, @selected, spot)
+  @drag = begun
 }
 
 pub fn move_drag(spot: Spot) {
@@ -67,13 +67,13 @@ pub fn end_drag() {
 
   // A part that has gone wrong stays selected, so that the next drag is another try at it.
   @selected = part
-  select_missing()
+  select_needed()
 }
 
 pub fn select(part: Part) { @selected = part }
 
-fn select_missing() {
-  if @verdict is :missing(part) { @selected = part }
+fn select_needed() {
+  if @verdict is :missing(part) | :holds_nothing(part) { @selected = part }
 }
 
 pub fn set_height(part: Part, height: DamHeight) {
@@ -81,24 +81,24 @@ pub fn set_height(part: Part, height: DamHeight) {
   tuned = @settled.with_dam(part, Dam { ..dam, height })
   if @tuning == part { settle(tuned) } else { change_to(tuned) }
   @tuning = part
-  select_missing()
+  select_needed()
 }
 
 pub fn step_back() {
   var earlier = copy @settled
   if @history.undo(edit earlier) { settle(earlier) }
-  select_missing()
+  select_needed()
 }
 
 pub fn step_forward() {
   var later = copy @settled
   if @history.redo(edit later) { settle(later) }
-  select_missing()
+  select_needed()
 }
 
 pub fn clear() {
   change_to(Design {})
-  select_missing()
+  select_needed()
 }
 
 fn change_to(changed: Design) {

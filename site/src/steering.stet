@@ -1,9 +1,13 @@
 // Turns the map's pointer and key events into drags.
 import ./game
 import ./rules/grid { Spot, columns, rows }
-import ./rules/stroke { grab }
+import ./rules/stroke { Stroke, grab }
 
 const center = Spot { x: columns / 2, y: rows / 2 }
+
+// A press within this many meters of an end picks that end up.
+const mouse_reach = 100
+const finger_reach = 225
 
 pub var cursor: Spot? = none
 pub var is_by_keys = false
@@ -11,7 +15,19 @@ pub var is_by_keys = false
 // The pointer that's dragging, so that another finger can't move or end its drag.
 var dragger: Int? = none
 
-pub live is_over_handle = @cursor is some(spot) and grab(game.draft, spot) is not none
+pub live is_over_handle = @cursor is some(spot) and end_near(spot, mouse_reach) is not none
+
+// A press in the water starts the tunnel when that's due, even if it's beside the end of a dam.
+fn end_near(spot: Spot, reach: Int) -> Stroke? {
+  is_tunnel_due = game.selected == :tunnel and game.draft.tunnel is none
+  if is_tunnel_due and game.works.lakes.any(lake => lake.covers(spot.cell())) { return none }
+  grab(game.draft, spot, reach)
+}
+
+fn begin(spot: Spot, reach: Int) {
+  game.cancel_drag()
+  game.begin_drag(end_near(spot, reach) else Stroke(game.selected, spot))
+}
 
 fn spot_under(event: PointerEvent) -> Spot {
   Spot.nearest(event.x / event.width * F64(columns) - 0.5, event.y / event.height * F64(rows) - 0.5)
@@ -22,7 +38,7 @@ pub fn press(event: PointerEvent) {
   if event.button != 0 or @dragger is not none { return let_go() }
   @dragger = event.id
   @cursor = spot_under(event)
-  game.begin_drag(spot_under(event))
+  begin(spot_under(event), if event.touch { finger_reach } else { mouse_reach })
 }
 
 pub fn move(event: PointerEvent) {
@@ -73,5 +89,5 @@ fn nudge(dx: Int, dy: Int) {
 
 fn begin_or_end() {
   nudge(0, 0)
-  if game.drag is none { game.begin_drag(@cursor else center) } else { game.end_drag() }
+  if game.drag is none { begin(@cursor else center, mouse_reach) } else { game.end_drag() }
 }

@@ -7,9 +7,6 @@ import ./wall { Wall, bank_to_bank, height_to_reach }
 // A shorter line than this is taken for a slip of the hand.
 const shortest_meters = 100
 
-// A press within this distance of an end picks that end up.
-const reach_meters = 100
-
 // The anchor stays where it is, and the other end moves from `origin` as the pointer does.
 pub type Stroke {
   pub readonly part: Part,
@@ -19,13 +16,13 @@ pub type Stroke {
   pub pointer: Spot,
 }
 
-pub fn Stroke.new(design: Design, selected: Part, spot: Spot) -> Stroke {
-  grab(design, spot)
-    else Stroke { part: selected, anchor: spot, origin: spot, pressed_at: spot, pointer: spot }
+// Begins to draw a part afresh.
+pub fn Stroke.new(part: Part, spot: Spot) -> Stroke {
+  Stroke { part, anchor: spot, origin: spot, pressed_at: spot, pointer: spot }
 }
 
 // Picks up the nearest end, if there's one in reach.
-pub fn grab(design: Design, spot: Spot) -> Stroke? {
+pub fn grab(design: Design, spot: Spot, reach_meters: Int) -> Stroke? {
   var strokes = List<Stroke>()
   for part in Part.all {
     line = design.line(part) else continue

@@ -1,7 +1,7 @@
 import ./gorge { dam_at, gorge_terrain, line }
 
 fn dragged(design: Design, selected: Part, path: Line) -> Design {
-  var stroke = Stroke(design, selected, path.from)
+  var stroke = grab(design, path.from, 100) else Stroke(selected, path.from)
   stroke.pointer = path.to
   stroke.applied(gorge_terrain(), design)
 }
@@ -18,7 +18,8 @@ test "a slip of the hand changes nothing" {
 }
 
 test "a click changes nothing" (design: Design, selected: Part, spot: Spot) {
-  expect Stroke(design, selected, spot).applied(gorge_terrain(), design) == design
+  stroke = grab(design, spot, 2000) else Stroke(selected, spot)
+  expect stroke.applied(gorge_terrain(), design) == design
 }
 
 test "an end moves as far as the pointer does, whatever is selected" {
