@@ -18,7 +18,7 @@ body { background: var(--night) }
 /* The map is as wide as it can be while all of the page still fits in the window. */
 .page {
   display: grid;
-  grid-template-columns: minmax(0, max(760px, (100dvh - 250px) * 1.5)) 340px;
+  grid-template-columns: minmax(0, max(700px, (100dvh - 250px) * 1.5)) 340px;
   gap: 0 16px;
   place-content: start center;
   min-height: 100dvh;

@@ -177,3 +177,30 @@ test "a tunnel can start in the water beside a dam's end, and isn't scolded on i
   tab.pointer_up()
   expect advice(tab) == "Ready to run"
 }
+
+test "the page fits a phone" {
+  set_time_limit(120s)
+  tab = open_game()
+  tab.resize(390, 800)
+  draw_scheme(tab)
+  expect advice(tab) == "Ready to run" and not tab.overflows_horizontally(css("html"))
+}
+
+test "a saddle far from the dam is pointed out" {
+  set_time_limit(120s)
+  tab = open_game()
+  draw(tab, line(46, 33, 50, 56))
+  expect card(tab, :dam_a).contains("Spills over a saddle 3.9 km away.")
+  (x, _) = pixel(tab, Spot { x: 124, y: 29 })
+  saddle_x = tab.bounding_box(map).x + x
+  expect tab.bounding_boxes(css(".pin .ring")).any(ring => ring.x < saddle_x < ring.x + ring.width)
+  expect tab.is_visible("Spills here") and tab.is_disabled("Run the day")
+}
+
+test "random presses don't break a finished design's page" {
+  set_time_limit(120s)
+  tab = open_game()
+  tab.set_frame_rate(2)
+  draw_scheme(tab)
+  tab.run_random_steps(25)
+}

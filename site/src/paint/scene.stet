@@ -12,7 +12,7 @@ import ./buildings {
 import ./instant { Instant }
 import ./pen { Pen, fill_disc, stroke_beads, stroke_line }
 import ./point { Point }
-import ./sky { darkness, sky_color }
+import ./sky { darkness, shade_color }
 import ./water { paint_lake, paint_spillway }
 
 // The design with its lakes full, and with handles to drag.
@@ -69,7 +69,7 @@ fn paint_walls(pen: Pen, terrain: Terrain, design: Design, works: Works) {
 
 fn paint_dusk(pen: Pen, minute: Int, strength: F64) {
   pen.global_alpha = strength * darkness(minute)
-  pen.fill_style = sky_color(minute).css()
+  pen.fill_style = shade_color(minute).css()
   pen.fill_rect(-0.5, -0.5, columns, rows)
   pen.global_alpha = 1
 }
@@ -87,7 +87,7 @@ fn paint_windows(pen: Pen, works: Works, now: Instant) {
     for house in houses { paint_glow(pen, house, 0.1 + 0.2 * darkness(now.minute)) }
   }
 
-  (walls, roof) = if now.is_lit { ("#fff0a8", "#a3552f") } else { ("#566070", "#2f3744") }
+  (walls, roof) = if now.is_lit { ("#fff0a8", "#a3552f") } else { ("#7d889a", "#465063") }
   for house in houses { paint_house(pen, house, walls, roof) }
 }
 

@@ -16,6 +16,9 @@ const skies = [
 
 pub fn sky_color(minute: Int) -> Color { along(skies, F64(minute) / 60.0) }
 
+// What the land is tinted with, which is the sky's color on its way to night.
+pub fn shade_color(minute: Int) -> Color { sky_color(minute).mixed(night, darkness(minute)) }
+
 // From 0 in full daylight to 1 at night.
 pub fn darkness(minute: Int) -> F64 {
   (((F64(minute) / 60.0 - 12.5).abs() - 5.0) / 3.0).clamp(0.0, 1.0)

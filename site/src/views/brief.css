@@ -21,3 +21,8 @@ li { display: flex; gap: 8px; align-items: center; margin: 0 }
 li span { font-size: 17px; line-height: 1.25 }
 .met { color: var(--lamp) }
 small { margin-left: 6px; color: var(--muted-foreground) }
+
+/* On a narrow screen the sliders come first, to be near the map. */
+@media (width < 1000px) {
+  .brief { order: 1 }
+}

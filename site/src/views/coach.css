@@ -18,6 +18,7 @@ p { display: grid; flex: 1; margin: 0; font-size: 13.5px; line-height: 1.25 }
 strong { color: var(--tone); font-size: 15.5px }
 
 @media (width < 640px) {
-  .coach { height: 100px }
+  .coach { height: 104px; padding: 0 10px }
+  strong { font-size: 14px }
   .sign { display: none }
 }
