@@ -1,10 +1,13 @@
 // What the page says as a day goes by.
 import ./rules/day { Day, dawn, least_drop, midnight }
+import ./rules/design { Part }
+import ./rules/spill { Spill, spill_of }
 import ./rules/valley { Valley }
-import ./rules/works { Scheme }
+import ./rules/works { Scheme, Works }
 import ./words { Advice, praise, problem, tip }
 
-pub fn comment(valley: Valley, scheme: Scheme, cost: Int, run: Day, minute: Int) -> Advice {
+pub fn comment(valley: Valley, works: Works, scheme: Scheme, run: Day, minute: Int) -> Advice {
+  cost = works.cost()
   town = valley.town().name
   if minute < dawn and run.flow(minute) > 0 {
     tip("Pumping uphill", "{town} is asleep, and spare wind is lifting water through the tunnel.")
@@ -18,7 +21,7 @@ pub fn comment(valley: Valley, scheme: Scheme, cost: Int, run: Day, minute: Int)
   } else if run.lights_out < midnight {
     problem(
       "Lights out at {words.clock(run.lights_out)}, after {words.duration(run.lights_out - dawn)}",
-      remedy(scheme, run),
+      remedy(works, scheme, run),
     )
   } else {
     praise(
@@ -37,14 +40,25 @@ fn next_goal(valley: Valley, cost: Int) -> Text {
   }
 }
 
-fn remedy(scheme: Scheme, run: Day) -> Text {
-  (upper, lower) = (scheme.upper.part, scheme.lower.part)
+// A taller wall only helps if the water is leaving over its top.
+table enlarge(part: Part, spill: Spill?) -> Text {
+  _ | some(:over_crest) => "Raise {part.label}"
+  _ | some(:round_end)  => "Lengthen {part.label}"
+  _ | _                 => "Move {part.label}"
+}
+
+expect enlarge(:dam_b, some(:saddle(900))) == "Move Dam B"
+
+fn remedy(works: Works, scheme: Scheme, run: Day) -> Text {
+  upper = enlarge(scheme.upper.part, spill_of(works, scheme.upper.part))
+  lower = enlarge(scheme.lower.part, spill_of(works, scheme.lower.part))
+  other_ways = "put the tunnel in deeper water, or find a bigger drop"
   if scheme.plant.drop(run.water[run.lights_out]) < least_drop {
     "The lakes came too near to one level. Find two that are further apart in height."
   } else if run.water[dawn].upper == scheme.plant.upper.capacity() {
-    "The upper lake gave too little. Raise {upper.label}, put the tunnel in deeper water, or find a bigger drop."
+    "The upper lake gave too little. {upper}, {other_ways}."
   } else if run.water[dawn].lower == 0 {
-    "The pumps drained the lower lake. Raise {lower.label}, put the tunnel in deeper water, or find a bigger drop."
+    "The pumps drained the lower lake. {lower}, {other_ways}."
   } else {
     "The pumps ran all night, but the tunnel wasted too much of their work. Make it shorter."
   }
