@@ -13,13 +13,20 @@ pub live are_on = @hinted_valley == game.valley.number
 
 // A hint goes once there's a dam near it.
 pub live lines: List<Line> = if @are_on and playback.minute is none {
-  dam_parts.filter_map(part => game.valley.benchmark.design.line(part)).filter(line => not is_taken(line))
+  dam_parts
+    .filter_map(part => game.valley.benchmark.design.line(part))
+    .filter(line => not is_taken(line))
 } else {
   []
 }
 
-pub fn toggle() { @hinted_valley = if @are_on { none } else { game.valley.number } }
+pub fn toggle() {
+  @hinted_valley = if @are_on { none } else { game.valley.number }
+}
 
 fn is_taken(hint: Line) -> Bool {
-  game.works.dams.any(dam => dam.lake is not none and dam.wall.spots.any(spot => spot.meters_to(hint.middle()) <= near_meters))
+  game.works.dams.any(
+    dam => dam.lake is not none
+      and dam.wall.spots.any(spot => spot.meters_to(hint.middle()) <= near_meters)
+  )
 }

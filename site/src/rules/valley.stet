@@ -14,7 +14,7 @@ const smallest_peak = 100
 
 pub type Number = Int where 1 <= it <= last_valley
 
-// The surveyor's design, its price, and the most demand that it can carry all day.
+// The surveyor's design, its price, and the peak demand that's set by it.
 pub data Benchmark { design: Design, cost: Millions, peak: Megawatts }
 
 // The first of the settlements is the town.
@@ -70,7 +70,10 @@ fn find_benchmark(terrain: Terrain, sites: [Site], houses: [Spot]) -> Benchmark?
   for design in propose(terrain, spared) {
     works = Works(terrain, houses, design)
     :ready(scheme) = works.verdict() else continue
-    return Benchmark { design, cost: works.cost(), peak: try largest_peak(scheme.plant) }
+
+    // The town asks for a tenth less than this design can carry, which leaves room to beat it.
+    most = try largest_peak(scheme.plant)
+    return Benchmark { design, cost: works.cost(), peak: most * 9 / 100 * 10 }
   }
 
   none

@@ -44,9 +44,11 @@ pub view Labels() {
 view DamTags(part: Part) {
   lake = game.works.lake(part) else return
   line = game.draft.line(part) else return
+
   <Tag spots={[line.from, line.to]} kind="lake">
     "{part.label} · {words.height(playback.level_behind(part) else lake.level)}"
   </Tag>
+
   // An outlet that's far from its dam is easy to overlook.
   if spill_of(game.works, part) is some(:saddle(meters) | :off_map(meters)) {
     outlet = Spot.of_cell(lake.outlet())
@@ -59,7 +61,10 @@ view DamTags(part: Part) {
 view Tag(spots: [Spot], kind: Literal, children: view()) {
   is_flipped = spots.any(spot => spot.x > columns * 3 / 4)
   beside = spots.max_by(spot => if is_flipped { -spot.x } else { spot.x }) else return
-  <Pin spot={beside}><span class="tag {kind}" class.flipped={is_flipped and beside.x > columns / 4}>children()</span></Pin>
+
+  <Pin spot={beside}>
+    <span class="tag {kind}" class.flipped={is_flipped and beside.x > columns / 4}>children()</span>
+  </Pin>
 }
 
 view Pin(spot: Spot, children: view()) {

@@ -44,7 +44,9 @@ pub view Toolbar() {
     <button class="ghost" aria-pressed={hints.are_on} on.click={hints.toggle()}>
       <Icon name={icons.binoculars}/>"Hints"
     </button>
-    <button class="ghost" on.click={@shows_help = true}><Icon name={icons.book_open}/>"Help"</button>
+    <button class="ghost" on.click={@shows_help = true}>
+      <Icon name={icons.book_open}/>"Help"
+    </button>
   </div>
   if @shows_help { <Help on.close={@shows_help = false}/> }
 }
