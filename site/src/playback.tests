@@ -89,6 +89,7 @@ test "the side view shows the water move, and its ledger always has the same tot
   set_time_limit(120s)
   tab = open_game()
   draw_scheme(tab)
+  tab.type("Height of Dam A", "40")
   tab.click("Run the day")
   tab.click("Pause")
   [0, all, _] = ledger(tab) else panic("the day should begin with nothing uphill")
@@ -101,6 +102,6 @@ test "the side view shows the water move, and its ledger always has the same tot
     expect upper > 0 and upper % 250 == 0 and upper + lower == all and total == all
   }
 
-  expect 6_550_000 <= ledger(tab)[0] < 6_650_000
+  expect 4_050_000 <= ledger(tab)[0] < 4_150_000
   expect tab.color_at(css("#side"), 115.0, 50.0).b == 0xd6
 }

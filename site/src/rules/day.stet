@@ -72,6 +72,11 @@ spec fn Plant.pays_for(self, before: Water, after: Water, megawatts: Int) -> Boo
     >= megawatts * kilojoules_per_megawatt_minute * 1000
 }
 
+// There's too little drop, or all the water that's uphill couldn't give this power for a minute.
+spec fn Plant.falls_short(self, water: Water, megawatts: Int) -> Bool {
+  @drop(water) < least_drop or not @pays_for(water, Water { ..water, upper: 0 }, megawatts)
+}
+
 // The day begins with the lower lake full, and the upper one drained to the tunnel's mouth.
 pub fn Plant.run(self, peak: Megawatts) -> Day {
   claim result.water.size == midnight + 1 and dawn <= result.lights_out <= midnight
@@ -80,6 +85,11 @@ pub fn Plant.run(self, peak: Megawatts) -> Day {
   // The town is never lit for nothing.
   claim every minute in dawn..result.lights_out {
     @pays_for(result.water[minute], result.water[minute + 1], demand(peak, minute))
+  }
+
+  // Nor is it left in the dark while the lakes could light it.
+  claim if result.lights_out < midnight {
+    @falls_short(result.water[result.lights_out], demand(peak, result.lights_out))
   }
 
   var water: List<Water> = [Water { upper: 0, lower: @lower.capacity() }]
@@ -111,6 +121,7 @@ fn Plant.pump(self, water: Water, megawatts: Megawatts) -> Water {
 fn Plant.generate(self, water: Water, megawatts: Megawatts) -> Water? {
   claim if result is some(after) and @accounts_for(water) { @accounts_for(after) }
   claim if result is some(after) { @pays_for(water, after, megawatts) }
+  claim if result is none { @falls_short(water, megawatts) }
 
   drop = @drop(water)
   if drop < least_drop { return none }

@@ -123,6 +123,14 @@ pub fn Works.verdict(self) -> Verdict {
     }
   }
 
+  // The lakes that a day is run on are full at their outlets' levels, and never stand any higher.
+  claim if result is :ready(scheme) {
+    is_brimful(@surface, scheme.upper.lake)
+      and scheme.plant.upper.brim() == scheme.upper.lake.level
+      and is_brimful(@surface, scheme.lower.lake)
+      and scheme.plant.lower.brim() == scheme.lower.lake.level
+  }
+
   if not @flooded().is_empty() { return :floods_houses }
   if not @buried().is_empty() { return :buries_houses }
   if @dams.first_where(dam => dam.lake is none) is some(dry) { return :holds_nothing(dry.part) }
