@@ -10,7 +10,7 @@ test "a day can be run once the design is whole, and paused, and run again" {
   set_time_limit(120s)
   tab = open_game()
   tab.set_frame_rate(2)
-  expect tab.is_disabled("Run the day") and reading(tab) == ["1,920 MWh needed"]
+  expect tab.is_disabled("Run the day") and reading(tab) == ["2,035 MWh needed"]
   draw_scheme(tab)
   tab.click("Run the day")
   wait(1s)
@@ -24,18 +24,18 @@ test "a day can be run once the design is whole, and paused, and run again" {
   expect advice(tab) == "The lights are on"
   wait(12s)
   expect advice(tab) == "★★ The lights stayed on for all 18 hours"
-  expect reading(tab) == ["24:00", "1,920 of 1,920 MWh"]
+  expect reading(tab) == ["24:00", "2,035 of 2,035 MWh"]
   tab.click("Run the day")
-  expect reading(tab) == ["00:00", "0 of 1,920 MWh"]
+  expect reading(tab) == ["00:00", "0 of 2,035 MWh"]
 }
 
-// The first hour takes 45% of 160 MW, and the next half hour 70%.
+// The first hour takes 45% of 170 MW, and the next half hour 70%, each rounded down.
 test "the clock can be set by hand" {
   set_time_limit(120s)
   tab = open_game()
   draw_scheme(tab)
   tab.type("Time of day", "450")
-  expect reading(tab) == ["07:30", "{72 + 56} of 1,920 MWh"]
+  expect reading(tab) == ["07:30", "{76 + 59} of 2,035 MWh"]
   expect tab.count(css(".lit rect")) == 2 and tab.count(css(".unlit rect")) == 0
 }
 
@@ -44,12 +44,12 @@ test "a blackout names the lake that was too small, and a change ends the day" {
   tab = open_game()
   draw_scheme(tab)
   tab.type("Height of Dam A", "40")
-  expect reading(tab) == ["1,920 MWh needed"]
+  expect reading(tab) == ["2,035 MWh needed"]
   tab.type("Time of day", "1440")
-  expect advice(tab) == "Lights out at 18:45, after 12 h 45 min"
+  expect advice(tab) == "Lights out at 18:30, after 12 h 30 min"
 
-  // That's 1,168 by 18:00, and 45 minutes of 160 MW.
-  expect reading(tab)[1] == "1,288 of 1,920 MWh"
+  // That's 1,237 by 18:00, and 30 minutes of 170 MW.
+  expect reading(tab)[1] == "1,322 of 2,035 MWh"
   expect tab.count(css(".lit rect")) == 13 and tab.count(css(".unlit rect")) == 6
   expect tab.has_text(css(".coach"), "The upper lake gave too little. Raise Dam A")
 
@@ -73,9 +73,9 @@ test "the map shows the upper lake fill and drain, and then the town go dark" {
   tab.type("Height of Dam A", "40")
   tab.type("Time of day", "480")
   expect shows_water(tab, in_high_lake) and is_town_lit(tab)
-  tab.type("Time of day", "{18 * 60 + 44}")
+  tab.type("Time of day", "{18 * 60 + 29}")
   expect not shows_water(tab, in_high_lake) and is_town_lit(tab)
-  tab.type("Time of day", "{18 * 60 + 45}")
+  tab.type("Time of day", "{18 * 60 + 30}")
   expect not is_town_lit(tab) and tab.count(css(".pin .ring")) == 2
   tab.click("Edit design")
   expect shows_water(tab, in_high_lake)
@@ -99,7 +99,7 @@ test "the side view shows the water move, and its ledger always has the same tot
   for minute in ["90", "1200", "360"] {
     tab.type("Time of day", minute)
     [upper, lower, total] = ledger(tab) else panic("the ledger should have three amounts")
-    expect upper > 0 and upper % 250 == 0 and upper + lower == all and total == all
+    expect upper > 0 and upper + lower == all and total == all
   }
 
   expect 4_050_000 <= ledger(tab)[0] < 4_150_000

@@ -1,6 +1,5 @@
 // The page's figures and advice, as text.
 import ./rules/grid { Spot }
-import ./rules/reservoir { cubic_meters_per_unit }
 import ./rules/spill { Spill }
 import ./rules/surface { Height, meter }
 import ./rules/valley { Valley }
@@ -17,13 +16,13 @@ expect [height(4124), height(4125), distance(999), distance(1260)]
 
 pub fn money(millions: Int) -> Text { "${millions.with_commas()}M" }
 
-pub fn volume(units: Int) -> Text {
-  cubic_meters = units * cubic_meters_per_unit
+pub fn volume(cubic_meters: Int) -> Text {
   if cubic_meters < 1_000_000 { return "{cubic_meters.with_commas()} m³" }
   "{(F64(cubic_meters) / 1_000_000.0).to_fixed(1)} million m³"
 }
 
-expect [money(1200), volume(3999), volume(50_000)] == ["$1,200M", "999,750 m³", "12.5 million m³"]
+expect [money(1200), volume(999_750), volume(12_480_000)]
+  == ["$1,200M", "999,750 m³", "12.5 million m³"]
 
 pub fn clock(minute: Int) -> Text { "{(minute / 60).zero_pad(2)}:{(minute % 60).zero_pad(2)}" }
 

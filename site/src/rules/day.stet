@@ -13,9 +13,9 @@ const demand_percents = [45, 70, 75, 60, 55, 55, 60, 55, 50, 55, 65, 85, 100, 10
 // The night's spare wind, as a multiple of the town's peak.
 const wind_per_peak = 3
 
-// A unit of water weighs 250 tonnes, and gives up this much for each decimeter that it falls.
-const kilojoules_per_drop = 245
-const kilojoules_per_megawatt_minute = 60_000
+// A unit of water weighs a tonne, and gives up this much for each decimeter that it falls.
+const joules_per_drop = 980
+const joules_per_megawatt_minute = 60_000_000
 
 // The turbines won't turn on a smaller drop than this.
 pub const least_drop = 10 * meter
@@ -68,8 +68,8 @@ spec fn Plant.accounts_for(self, water: Water) -> Bool {
 
 // The water that fell between two times gave at least this power for a minute.
 spec fn Plant.pays_for(self, before: Water, after: Water, megawatts: Int) -> Bool {
-  (before.upper - after.upper) * (@drop(before) * kilojoules_per_drop * @efficiency)
-    >= megawatts * kilojoules_per_megawatt_minute * 1000
+  (before.upper - after.upper) * (@drop(before) * joules_per_drop * @efficiency)
+    >= megawatts * joules_per_megawatt_minute * 1000
 }
 
 // There's too little drop, or all the water that's uphill couldn't give this power for a minute.
@@ -111,8 +111,8 @@ pub fn Plant.run(self, peak: Megawatts) -> Day {
 fn Plant.pump(self, water: Water, megawatts: Megawatts) -> Water {
   claim if @accounts_for(water) { @accounts_for(result) }
 
-  unit_cost = max(@drop(water), least_drop) * kilojoules_per_drop * 1000
-  affordable = megawatts * kilojoules_per_megawatt_minute * @efficiency / unit_cost
+  unit_cost = max(@drop(water), least_drop) * joules_per_drop * 1000
+  affordable = megawatts * joules_per_megawatt_minute * @efficiency / unit_cost
   lifted = min(affordable, min(water.lower, @upper.capacity() - water.upper))
   Water { upper: water.upper + lifted, lower: water.lower - lifted }
 }
@@ -125,8 +125,8 @@ fn Plant.generate(self, water: Water, megawatts: Megawatts) -> Water? {
 
   drop = @drop(water)
   if drop < least_drop { return none }
-  unit_yield = drop * kilojoules_per_drop * @efficiency
-  fallen = (megawatts * kilojoules_per_megawatt_minute * 1000).ceil_div(unit_yield)
+  unit_yield = drop * joules_per_drop * @efficiency
+  fallen = (megawatts * joules_per_megawatt_minute * 1000).ceil_div(unit_yield)
   if fallen > water.upper { return none }
   Water { upper: water.upper - fallen, lower: water.lower + fallen }
 }

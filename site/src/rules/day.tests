@@ -11,18 +11,18 @@ fn shallow_plant(upper: Int, lower: Int) -> Plant {
 expect megawatt_hours_until(100, midnight) == 1200
 expect megawatt_hours_until(100, 7 * 60 + 30) == 45 + 35
 
-// A unit gives 250 t × 9.8 × 400 m × 0.9 = 882 MJ. The first hour's 45 MW take 2,700 MJ a minute,
-// which is 4 whole units, and the second hour's 70 MW take 5. So 300 units last 60 + 12 minutes.
+// A unit gives 1 t × 9.8 × 400 m × 0.9 = 3.528 MJ. So each minute of the first hour's 45 MW takes
+// 766 whole units, and of the second hour's 70 MW takes 1,191. 61,000 units last 60 + 12 minutes.
 test "the lights go out when the smaller lake's water is spent" {
-  expect shallow_plant(300, 9000).run(100).lights_out == 7 * 60 + 12
-  expect shallow_plant(9000, 300).run(100).lights_out == 7 * 60 + 12
+  expect shallow_plant(61_000, 900_000).run(100).lights_out == 7 * 60 + 12
+  expect shallow_plant(900_000, 61_000).run(100).lights_out == 7 * 60 + 12
 }
 
-// 300 MW for a minute is 18,000 MJ, of which 16,200 get through, and a unit takes 980 to lift.
+// 300 MW for a minute is 18,000 MJ, of which 16,200 get through, and a unit takes 3.92 to lift.
 test "large lakes are pumped all night, and last all day" {
-  day = shallow_plant(50_000, 50_000).run(100)
-  expect day.flow(0) == 16 and day.water[dawn].upper == 16 * 360
-  expect day.flow(dawn) == -4 and day.flow(midnight) == 0
+  day = shallow_plant(9_000_000, 9_000_000).run(100)
+  expect day.flow(1) == 4132 and day.flow(dawn - 1) == 4132
+  expect day.flow(dawn) == -766 and day.flow(midnight) == 0
   expect day.is_won()
 }
 
@@ -33,7 +33,7 @@ test "lakes at nearly one level light nothing" {
 
 test "the town gets under half of the wind, if 40% is lost each way" (
   floor: u16,
-  area: u16,
+  area: u32,
   depth: u8,
   peak: u8,
 ) {

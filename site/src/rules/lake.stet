@@ -1,6 +1,6 @@
 // Fills a basin until it overflows.
 import ./flooding { Step, rise, trace_spillway }
-import ./surface { Cell, Height, Surface }
+import ./surface { Cell, Height, Surface, layer_volume }
 
 // A cell under a lake. Its sill is the level at which its water joins up with the source's, so
 // drawing the lake down from the source can't drain this cell any lower.
@@ -14,9 +14,9 @@ pub fn Lake.outlet(self) -> Cell { @spillway[0] }
 
 pub fn Lake.covers(self, cell: Cell) -> Bool { @bed.any(bed => bed.cell == cell) }
 
-// All the water in the lake, including any that a tunnel couldn't reach.
+// The cubic meters in the lake, including any that a tunnel couldn't reach.
 pub fn Lake.volume(self, surface: Surface) -> Int {
-  @bed.sum(bed => @level - surface.heights[bed.cell])
+  @bed.sum(bed => @level - surface.heights[bed.cell]) * layer_volume
 }
 
 // Pours water on the source until some of it runs off the map.

@@ -1,11 +1,9 @@
 // The part of a lake that a tunnel can drain and refill.
 import ./lake { Lake }
-import ./surface { Height }
+import ./surface { Height, layer_volume }
 
-// Water is counted in whole units. One covers a cell to a depth of one decimeter.
+// Water is counted in whole units, each of which is a cubic meter.
 pub type Units = Int where it >= 0
-
-pub const cubic_meters_per_unit = 250
 
 // `volumes[n]` is the water that it takes to stand n decimeters above the floor.
 pub data Reservoir { floor: Height, volumes: List<Units> } where volumes.size > 0
@@ -18,7 +16,7 @@ pub fn Reservoir.new(lake: Lake) -> Reservoir {
   var volumes: List<Units> = [0]
   for level in floor..lake.level {
     area = lake.bed.partition_point(bed => bed.sill <= level)
-    volumes.push(volumes[volumes.size - 1] + area)
+    volumes.push(volumes[volumes.size - 1] + area * layer_volume)
   }
 
   Reservoir { floor, volumes }

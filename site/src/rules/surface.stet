@@ -8,6 +8,9 @@ pub type Height = Int
 
 pub const meter = 10
 
+// The cubic meters of water that cover a cell, 50 m square, to a depth of one decimeter.
+pub const layer_volume = 250
+
 pub data Surface { columns: Int, heights: List<Height> } where columns > 0
 
 pub fn Surface.has(self, cell: Cell) -> Bool { 0 <= cell < @heights.size }

@@ -13,8 +13,8 @@ const longest_half_wall = 9
 const smallest_stream = 60
 const smallest_lake = 20
 
-// A scheme gains nothing by storing more than this, in units of water times decimeters of drop.
-// It's about six gigawatt-hours.
+// A scheme gains nothing by storing more than this, in layers of water on a cell times decimeters
+// of drop. It's about six gigawatt-hours.
 const wanted_storage = 90_000_000
 
 // A dam that's been tried, and the lake that it holds.

@@ -18,13 +18,14 @@ test "two dams and a tunnel make a scheme, whichever dam is higher" {
 
   :ready(scheme) = works.verdict() else panic("it should be ready")
   expect scheme.upper.part == :dam_b and scheme.plant.efficiency == 873
-  expect scheme.plant.upper.capacity() == 300 and scheme.plant.lower.capacity() == 1400 + 600
+  expect scheme.plant.upper.capacity() == 30 * 2500
+  expect scheme.plant.lower.capacity() == (140 + 60) * 2500
 }
 
 test "a mouth in the shallows reaches less of the water" {
   :ready(scheme) = verdict_of(Design { ..two_dams(), tunnel: line(63, 48, 11, 48) })
     else panic("it should be ready")
-  expect scheme.plant.upper.capacity() == 150
+  expect scheme.plant.upper.capacity() == 15 * 2500
 }
 
 test "water runs round the lower end of a wall that's taller than its banks" {

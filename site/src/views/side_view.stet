@@ -6,7 +6,7 @@ import /site/src/paint/instant { Instant }
 import /site/src/paint/pen { fresh_pen }
 import /site/src/playback
 import /site/src/rules/day { Plant }
-import /site/src/rules/reservoir { Reservoir, cubic_meters_per_unit }
+import /site/src/rules/reservoir { Reservoir }
 
 // This shows the idea until the player has a scheme of their own.
 const example = Plant { upper: example_lake(900), lower: example_lake(0), efficiency: 900 }
@@ -49,5 +49,5 @@ pub view SideView() {
 }
 
 view Amount(label: Str, units: Int) {
-  <span class="amount">{label} <b>"{(units * cubic_meters_per_unit).with_commas()} m³"</b></span>
+  <span class="amount">{label} <b>"{units.with_commas()} m³"</b></span>
 }
