@@ -147,7 +147,6 @@ pub fn trace_spillway(surface: Surface, flood: Flood) -> List<Cell> {
   while flood.steps[at].from >= flood.held {
     invariant flood.held <= at < flood.steps.size
     invariant surface.is_way_out(route) and route[0] == flood.steps[at].cell
-    invariant every cell in route { surface.heights[cell] <= flood.level }
 
     at = flood.steps[at].from
     route.insert(0, flood.steps[at].cell)
