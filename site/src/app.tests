@@ -194,6 +194,7 @@ test "a saddle far from the dam is pointed out" {
   (x, _) = pixel(tab, Spot { x: 124, y: 29 })
   saddle_x = tab.bounding_box(map).x + x
   expect tab.bounding_boxes(css(".pin .ring")).any(ring => ring.x < saddle_x < ring.x + ring.width)
+  expect tab.count(css(".ring.pond")) == 1
   expect tab.is_visible("Spills here") and tab.is_disabled("Run the day")
 }
 
@@ -203,4 +204,14 @@ test "random presses don't break a finished design's page" {
   tab.set_frame_rate(2)
   draw_scheme(tab)
   tab.run_random_steps(25)
+}
+
+test "the brief gives the town's targets, and the key gives the height under the pointer" {
+  set_time_limit(120s)
+  tab = open_game()
+  expect tab.has_text(css(".brief"), "needs 170 MW")
+  expect tab.has_text(css(".brief"), "$219M budget")
+    and tab.has_text(css(".brief"), "surveyor's $175M")
+  point(tab, low_dam.from)
+  expect tab.texts(css(".ground")) == ["Ground 439 m"]
 }

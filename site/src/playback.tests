@@ -105,3 +105,14 @@ test "the side view shows the water move, and its ledger always has the same tot
   expect 4_050_000 <= ledger(tab)[0] < 4_150_000
   expect tab.color_at(css("#side"), 115.0, 50.0).b == 0xd6
 }
+
+test "the chart's line of stored water peaks at dawn, and runs out with the lights" {
+  set_time_limit(120s)
+  tab = open_game()
+  draw_scheme(tab)
+  tab.type("Height of Dam A", "40")
+  tab.type("Time of day", "1200")
+  points = tab.attribute(css(".stored"), "points") else ""
+  expect points.starts_with("0,98.0 ") and points.contains(" 360,2.0 ")
+  expect points.contains(" 1200,97.9 ") and not points.contains(" 1205,")
+}

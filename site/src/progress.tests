@@ -58,3 +58,13 @@ test "two tabs keep each other's work, and a bad address opens the last valley" 
   first.visit("/?valley=1000")
   expect first.texts(css("nav span")) == ["Valley 3 Dun Fells"]
 }
+
+test "a saved design that's off the map is set aside" {
+  set_time_limit(120s)
+  tab = open_game()
+  draw(tab, low_dam)
+  text = tab.stored(:local, "two-lakes") else panic("the design should be saved")
+  tab.store(:local, "two-lakes", text.replace("64", "640"))
+  tab.reload()
+  expect advice(tab) == "Dam a high valley"
+}
