@@ -114,5 +114,7 @@ test "the chart's line of stored water peaks at dawn, and runs out with the ligh
   tab.type("Time of day", "1200")
   points = tab.attribute(css(".stored"), "points") else ""
   expect points.starts_with("0,98.0 ") and points.contains(" 360,2.0 ")
-  expect points.contains(" 1200,97.9 ") and not points.contains(" 1205,")
+
+  // 8,863 of 4.1 million m³ are left, which is too little for a minute and is 0.2 on this scale.
+  expect points.contains(" 1200,97.8 ") and not points.contains(" 1205,")
 }
