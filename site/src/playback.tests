@@ -1,5 +1,7 @@
 import test_tabs { BrowserTab, css, wait }
-import ./player { advice, draw_scheme, in_high_lake, map, open_game, pixel, shows_water }
+import ./player {
+  advice, draw_scheme, in_high_lake, in_low_lake, map, open_game, pixel, shows_water,
+}
 import ./rules/grid { Spot }
 
 with test_tabs
@@ -117,4 +119,15 @@ test "the chart's line of stored water peaks at dawn, and runs out with the ligh
 
   // 8,863 of 4.1 million m³ are left, which is too little for a minute and is 0.2 on this scale.
   expect points.contains(" 1200,97.8 ") and not points.contains(" 1205,")
+}
+
+test "the map shows a small lower lake pumped dry by dawn" {
+  set_time_limit(120s)
+  tab = open_game()
+  draw_scheme(tab)
+  tab.type("Height of Dam B", "28")
+  tab.type("Time of day", "1")
+  expect shows_water(tab, in_low_lake)
+  tab.type("Time of day", "360")
+  expect not shows_water(tab, in_low_lake)
 }

@@ -38,6 +38,7 @@ test "each valley keeps its own design, and leaving one ends its day and its his
   tab.click("Previous valley")
   wait(1s)
   expect total(tab) == "$202M" and advice(tab) == "Ready to run"
+  expect tab.texts(css(".reading")) == ["2,035 MWh needed"]
 }
 
 test "a half-drawn design carries on after a reload" {
