@@ -69,3 +69,21 @@ test "a saved design that's off the map is set aside" {
   tab.reload()
   expect advice(tab) == "Dam a high valley"
 }
+
+// A save as the first release wrote it, with the surveyor's design for the last valley.
+const old_save = `{"last_opened":999,"attempts":[[999,{"design":{`
+  + `"dam_a":{"line":{"from":{"x":67,"y":75},"to":{"x":72,"y":80}},"height":50},`
+  + `"dam_b":{"line":{"from":{"x":118,"y":70},"to":{"x":125,"y":63}},"height":50},`
+  + `"tunnel":{"from":{"x":69,"y":78},"to":{"x":123,"y":64}}},"best_cost":218}]]}`
+
+test "an old save still has its price and its stars, and runs the day that the atlas gives" {
+  set_time_limit(120s)
+  tab = open_game()
+  tab.store(:local, "two-lakes", old_save)
+  tab.reload()
+  expect total(tab) == "$218M" and tab.is_visible("Best so far: $218M")
+  expect tab.count(css(".met")) == 2 and tab.has_text(css(".brief"), "needs 360 MW")
+  tab.type("Time of day", "1440")
+  expect advice(tab) == "★★ The lights stayed on for all 18 hours"
+  expect tab.texts(css(".amount b"))[0] == "987,220 m³"
+}
