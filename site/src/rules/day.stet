@@ -52,6 +52,7 @@ pub fn megawatt_hours_until(peak: Megawatts, until: Int) -> Int {
   total / 60
 }
 
+// A minute's water is priced by the drop at the start of that minute.
 pub fn Plant.drop(self, water: Water) -> Int {
   @upper.level(water.upper) - @lower.level(water.lower)
 }
@@ -66,15 +67,45 @@ spec fn Plant.accounts_for(self, water: Water) -> Bool {
     and water.lower <= @lower.capacity()
 }
 
-// The water that fell between two times gave at least this power for a minute.
-spec fn Plant.pays_for(self, before: Water, after: Water, megawatts: Int) -> Bool {
-  (before.upper - after.upper) * (@drop(before) * joules_per_drop * @efficiency)
+// From where the water stands, this many units falling give at least this power for a minute.
+spec fn Plant.pays_for(self, water: Water, fallen: Int, megawatts: Int) -> Bool {
+  fallen * (@drop(water) * joules_per_drop * @efficiency)
     >= megawatts * joules_per_megawatt_minute * 1000
+}
+
+// From where the water stands, this power for a minute is enough to lift this many units.
+spec fn Plant.can_lift(self, water: Water, lifted: Int, megawatts: Int) -> Bool {
+  lifted * (max(@drop(water), least_drop) * joules_per_drop * 1000)
+    <= megawatts * joules_per_megawatt_minute * @efficiency
+}
+
+// The machines make no energy: over the same drop, water never gives back more than lifted it.
+pub proof fn makes_no_energy(plant: Plant, water: Water, units: Units, wind: Megawatts) {
+  require plant.can_lift(water, units, wind)
+  claim not plant.pays_for(water, units, wind + 1)
+}
+
+// The pumps lifted no more than this power pays for, and less only if they ran out of water or
+// room.
+spec fn Plant.is_pumped(self, before: Water, after: Water, megawatts: Int) -> Bool {
+  lifted = after.upper - before.upper
+  has_to_stop = after.lower == 0 or after.upper == @upper.capacity()
+  lifted >= 0
+    and @can_lift(before, lifted, megawatts)
+    and (has_to_stop or not @can_lift(before, lifted + 1, megawatts))
+}
+
+// The turbines had enough drop, and let fall the fewest whole units that give this power.
+spec fn Plant.is_generated(self, before: Water, after: Water, megawatts: Int) -> Bool {
+  fallen = before.upper - after.upper
+  @drop(before) >= least_drop
+    and @pays_for(before, fallen, megawatts)
+    and not @pays_for(before, fallen - 1, megawatts)
 }
 
 // There's too little drop, or all the water that's uphill couldn't give this power for a minute.
 spec fn Plant.falls_short(self, water: Water, megawatts: Int) -> Bool {
-  @drop(water) < least_drop or not @pays_for(water, Water { ..water, upper: 0 }, megawatts)
+  @drop(water) < least_drop or not @pays_for(water, water.upper, megawatts)
 }
 
 // The day begins with the lower lake full, and the upper one drained to the tunnel's mouth.
@@ -82,14 +113,29 @@ pub fn Plant.run(self, peak: Megawatts) -> Day {
   claim result.water.size == midnight + 1 and dawn <= result.lights_out <= midnight
   claim every water in result.water { @accounts_for(water) }
 
-  // The town is never lit for nothing.
+  // All the water that's ever uphill was lifted by the night's wind.
+  claim result.water[0].upper == 0
+  claim every minute in 0..dawn {
+    @is_pumped(result.water[minute], result.water[minute + 1], peak * wind_per_peak)
+  }
+
+  claim every minute in dawn..midnight {
+    result.water[minute + 1].upper <= result.water[minute].upper
+  }
+
+  // The town is never lit for nothing, and no water is wasted on it.
   claim every minute in dawn..result.lights_out {
-    @pays_for(result.water[minute], result.water[minute + 1], demand(peak, minute))
+    @is_generated(result.water[minute], result.water[minute + 1], demand(peak, minute))
   }
 
   // Nor is it left in the dark while the lakes could light it.
   claim if result.lights_out < midnight {
     @falls_short(result.water[result.lights_out], demand(peak, result.lights_out))
+  }
+
+  // Once the lights are out, the water stays where it is.
+  claim every minute in result.lights_out..midnight {
+    result.water[minute + 1] == result.water[minute]
   }
 
   var water: List<Water> = [Water { upper: 0, lower: @lower.capacity() }]
@@ -109,7 +155,9 @@ pub fn Plant.run(self, peak: Megawatts) -> Day {
 
 // Pumps for a minute, or until the upper lake is full or the lower one is empty.
 fn Plant.pump(self, water: Water, megawatts: Megawatts) -> Water {
-  claim if @accounts_for(water) { @accounts_for(result) }
+  claim if @accounts_for(water) {
+    @accounts_for(result) and @is_pumped(water, result, megawatts)
+  }
 
   unit_cost = max(@drop(water), least_drop) * joules_per_drop * 1000
   affordable = megawatts * joules_per_megawatt_minute * @efficiency / unit_cost
@@ -120,7 +168,7 @@ fn Plant.pump(self, water: Water, megawatts: Megawatts) -> Water {
 // Generates for a minute. It's none if there's too little water, or too little drop.
 fn Plant.generate(self, water: Water, megawatts: Megawatts) -> Water? {
   claim if result is some(after) and @accounts_for(water) { @accounts_for(after) }
-  claim if result is some(after) { @pays_for(water, after, megawatts) }
+  claim if result is some(after) { @is_generated(water, after, megawatts) }
   claim if result is none { @falls_short(water, megawatts) }
 
   drop = @drop(water)

@@ -11,6 +11,20 @@ fn shallow_plant(upper: Int, lower: Int) -> Plant {
 expect megawatt_hours_until(100, midnight) == 1200
 expect megawatt_hours_until(100, 7 * 60 + 30) == 45 + 35
 
+// The day's claims take the demand as they find it.
+test "the town asks for nothing before dawn, and then for the same all through each hour" {
+  by_hour: List<Int> = [0, 0, 0, 0, 0, 0, 76, 119, 127, 102, 93, 93]
+    + [102, 93, 85, 93, 110, 144, 170, 170, 153, 127, 102, 76]
+  for minute in 0..midnight { expect demand(170, minute) == by_hour[minute / 60] }
+}
+
+// The claims take the drop as they find it, too.
+test "the drop is from one lake's surface to the other's" {
+  plant = Plant { upper: tank(4000, 10, 50), lower: tank(1000, 20, 50), efficiency: 900 }
+  expect plant.drop(Water { upper: 0, lower: 1000 }) == 4000 - 1050
+  expect plant.drop(Water { upper: 400, lower: 600 }) == 4040 - 1030
+}
+
 // A unit gives 1 t × 9.8 × 400 m × 0.9 = 3.528 MJ. So each minute of the first hour's 45 MW takes
 // 766 whole units, and of the second hour's 70 MW takes 1,191. 61,000 units last 60 + 12 minutes.
 test "the lights go out when the smaller lake's water is spent" {
