@@ -1,6 +1,5 @@
 // A map that's simple enough to work out by hand, for other tests to build on.
 import ./design { Dam, DamHeight, Line }
-import ./drainage { Drainage }
 import ./grid { Column, Row, Spot, cell_count, columns }
 import ./surface { Surface, meter }
 import ./terrain { Terrain }
@@ -13,8 +12,11 @@ pub fn gorge_terrain() -> Terrain {
     (5 * spot.x + 20 * (spot.y - 48).abs()) * meter
   })
 
-  ground = Surface { columns, heights }
-  Terrain { drainage: Drainage(ground), ground }
+  terrain_of(Surface { columns, heights })
+}
+
+pub fn terrain_of(ground: Surface) -> Terrain {
+  Terrain.of_ground(ground, List.filled(ground.heights.size, 0))
 }
 
 pub fn line(x1: Column, y1: Row, x2: Column, y2: Row) -> Line {

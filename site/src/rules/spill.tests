@@ -1,6 +1,5 @@
 import ./design { Design }
-import ./drainage { Drainage }
-import ./gorge { dam_at, gorge_terrain }
+import ./gorge { dam_at, gorge_terrain, terrain_of }
 
 test "a lake spills over its crest, round its end or over the other dam" {
   works = Works(gorge_terrain(), [], Design { dam_a: dam_at(10, 40), dam_b: dam_at(60, 100) })
@@ -12,10 +11,9 @@ test "a lake spills over its crest, round its end or over the other dam" {
 }
 
 test "a notch in the side of the gorge is a saddle, and caps the lake below its crest" {
-  var terrain = gorge_terrain()
-  for y in 0..48 { terrain.ground.heights[Spot { x: 15, y }.cell()] = 753 + y }
+  var ground = copy gorge_terrain().ground
+  for y in 0..48 { ground.heights[Spot { x: 15, y }.cell()] = 753 + y }
 
-  terrain.drainage = Drainage(terrain.ground)
-  works = Works(terrain, [], Design { dam_a: dam_at(10, 40) })
+  works = Works(terrain_of(ground), [], Design { dam_a: dam_at(10, 40) })
   expect spill_of(works, :dam_a) == :saddle(250) and works.lake(:dam_a)?.level == 800
 }

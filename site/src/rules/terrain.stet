@@ -1,13 +1,24 @@
 // Makes mountains from a number: a winding glen between two uplands, worn down by their streams.
 import extra/perlin { Noise }
-import ./drainage { Drainage }
+import ./drainage { Drainage, runs_upstream }
 import ./grid { Spot, cell_count, columns, rows }
-import ./surface { Height, Surface, meter }
+import ./surface { Cell, Height, Surface, meter }
 
 const erosion_rounds = 3
 
 // The ground has no hollows of its own, so every lake is one that a dam made.
-pub data Terrain { ground: Surface, drainage: Drainage }
+pub type Terrain { pub readonly ground: Surface, pub readonly drainage: Drainage }
+  claim runs_downhill(@ground, @drainage.downstream)
+
+// Every cell inside the edge drains to a neighbor that's lower.
+pub spec fn runs_downhill(ground: Surface, downstream: [Cell]) -> Bool {
+  downstream.size == ground.heights.size and every cell, below in downstream {
+    ground.has(below)
+      and if not ground.is_edge(cell) {
+        ground.touches(cell, below) and ground.heights[below] < ground.heights[cell]
+      }
+  }
+}
 
 pub fn Terrain.new(seed: u64) -> Terrain {
   heights = List.filled_by(cell_count, cell => raw_height(seed, Spot.of_cell(cell)))
@@ -20,6 +31,11 @@ pub fn Terrain.new(seed: u64) -> Terrain {
     soften(edit ground)
   }
 
+  Terrain.of_ground(ground, bumps)
+}
+
+// Finds the streams on some ground, and fills in its hollows.
+pub fn Terrain.of_ground(take ground: Surface, bumps: [Height]) -> Terrain {
   drainage = meander(ground, bumps)
   silt_up(edit ground, drainage)
   Terrain { ground, drainage }
@@ -63,8 +79,8 @@ fn bump(seed: u64, spot: Spot) -> Height {
 
 // Streams are routed as if the ground were bumpy, or they'd cross each meadow in a straight line.
 fn meander(ground: Surface, bumps: [Height]) -> Drainage {
-  heights = List.filled_by(cell_count, cell => ground.heights[cell] + bumps[cell])
-  Drainage(Surface { columns, heights })
+  heights = List.filled_by(ground.heights.size, cell => ground.heights[cell] + bumps[cell])
+  Drainage(Surface { columns: ground.columns, heights })
 }
 
 // A stream cuts its bed toward the cell below, and the more water it has the deeper it cuts.
@@ -80,7 +96,18 @@ fn erode(edit ground: Surface, drainage: Drainage) {
 
 // Turns each hollow into a meadow that slopes just enough to drain.
 fn silt_up(edit ground: Surface, drainage: Drainage) {
-  for cell in drainage.upstream_order {
+  proved require runs_upstream(ground, drainage.downstream, drainage.upstream_order)
+  proved require every cell in 0..ground.heights.size { drainage.upstream_order.has(cell) }
+  claim runs_downhill(ground, drainage.downstream)
+  claim ground.columns == old ground.columns and ground.heights.size == old ground.heights.size
+
+  for at, cell in drainage.upstream_order {
+    invariant ground.columns == old ground.columns
+      and ground.heights.size == old ground.heights.size
+    invariant every done in drainage.upstream_order[..at] {
+      ground.is_edge(done) or ground.heights[drainage.downstream[done]] < ground.heights[done]
+    }
+
     below = drainage.downstream[cell]
     if below != cell {
       ground.heights[cell] = max(ground.heights[cell], ground.heights[below] + 1)
