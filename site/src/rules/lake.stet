@@ -24,6 +24,7 @@ pub fn pour(surface: Surface, source: Cell) -> Lake {
   require surface.has(source)
 
   claim is_brimful(surface, result)
+  claim if result.bed.is_empty() { not holds_water(surface, source) } else { is_whole(surface, result) }
 
   // The outlet is on the shore of a lake that covers the source.
   claim if result.bed.is_empty() {
@@ -35,7 +36,20 @@ pub fn pour(surface: Surface, source: Cell) -> Lake {
 
   flood = rise(surface, source)
   spillway = trace_spillway(surface, flood)
+  prove every pool: Lake {
+    if is_held(surface, pool) and pool.covers(spillway[0]) { pool.level <= flood.level }
+  } by { has_no_lower_outlet(surface, pool, spillway) }
+
   Lake { level: flood.level, bed: bed_of(flood.steps[..flood.held]), spillway }
+}
+
+// A full lake that's all in one piece, with its outlet on its shore.
+pub spec fn is_whole(surface: Surface, lake: Lake) -> Bool {
+  is_brimful(surface, lake)
+    and (any bed in lake.bed { surface.touches(bed.cell, lake.outlet()) })
+    and every i in 1..lake.bed.size {
+      any j in 0..i { surface.touches(lake.bed[j].cell, lake.bed[i].cell) }
+    }
 }
 
 // The lake stands exactly as high as its outlet, from which water can leave without climbing.
@@ -60,12 +74,51 @@ pub spec fn is_held(surface: Surface, lake: Lake) -> Bool {
   }
 }
 
+// Water can stand on this cell, in some pool of any shape or level. This asks nothing of a search.
+pub spec fn holds_water(surface: Surface, cell: Cell) -> Bool {
+  any pool: Lake { is_held(surface, pool) and pool.covers(cell) }
+}
+
 // There's no lower outlet anywhere, however far away: every way out of a lake climbs to its level.
 pub proof fn has_no_lower_outlet(surface: Surface, lake: Lake, route: [Cell]) {
   require is_held(surface, lake) and surface.is_way_out(route) and lake.covers(route[0])
   claim any cell in route { surface.heights[cell] >= lake.level }
 
   if surface.heights[route[1]] < lake.level { has_no_lower_outlet(surface, lake, route[1..]) }
+}
+
+// A pool that meets a lake, and is at least as high, covers all of it.
+pub proof fn spreads_over(surface: Surface, lake: Lake, pool: Lake, shared: Cell) {
+  require is_whole(surface, lake) and is_held(surface, pool)
+  require lake.covers(shared) and pool.covers(shared) and pool.level >= lake.level
+  claim every bed in lake.bed { pool.covers(bed.cell) }
+
+  prove every i in 0..lake.bed.size {
+    pool.covers(lake.bed[i].cell) == pool.covers(lake.bed[0].cell)
+  } by { spreads_to_source(surface, lake, pool, i) }
+}
+
+proof fn spreads_to_source(surface: Surface, lake: Lake, pool: Lake, i: Int) {
+  require is_whole(surface, lake) and is_held(surface, pool)
+  require pool.level >= lake.level and 0 <= i < lake.bed.size
+  claim pool.covers(lake.bed[i].cell) == pool.covers(lake.bed[0].cell)
+  decreases i
+
+  if lake.bed[..i].find_where(bed => surface.touches(bed.cell, lake.bed[i].cell)) is some(j) {
+    spreads_to_source(surface, lake, pool, j)
+  }
+}
+
+// No pool that meets a lake is higher, since it would run out by the lake's spillway.
+pub proof fn is_highest(surface: Surface, lake: Lake, pool: Lake, shared: Cell) {
+  require is_whole(surface, lake) and is_held(surface, pool)
+  require lake.covers(shared) and pool.covers(shared)
+  claim pool.level <= lake.level
+
+  if pool.level > lake.level {
+    spreads_over(surface, lake, pool, shared)
+    has_no_lower_outlet(surface, pool, lake.spillway)
+  }
 }
 
 // The water took its steps lowest first, so a cell's sill is the highest of them so far.

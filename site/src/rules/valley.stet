@@ -92,6 +92,11 @@ fn largest_peak(plant: Plant) -> Megawatts? {
 pub fn Valley.town(self) -> read Settlement { @settlements[0] }
 
 pub fn Valley.build(self, design: Design) -> Works {
+  // Nobody's house is left out when the works are judged.
+  claim every place in @settlements {
+    every house in place.houses { result.houses.has(house) }
+  }
+
   Works(@terrain, @settlements.flat_map(place => place.houses), design)
 }
 

@@ -2,11 +2,15 @@
 import ./day { Plant, least_drop }
 import ./design { Design, Line, Part, dam_parts }
 import ./grid { Spot }
-import ./lake { Lake, is_brimful, pour }
+import ./lake {
+  Lake, has_no_lower_outlet, holds_water, is_brimful, is_held, is_highest, is_whole, pour,
+}
 import ./reservoir { Reservoir }
 import ./surface { Cell, Surface, meter }
-import ./terrain { Terrain }
+import ./terrain { Terrain, runs_downhill }
 import ./wall { Millions, Wall }
+
+part proofs/works
 
 const dollars_per_meter_of_tunnel = 40_000
 
@@ -39,15 +43,27 @@ pub type Works {
   pub readonly tunnel: Tunnel?,
   pub readonly houses: List<Spot>,
 }
-  claim every lake in @lakes { is_brimful(@surface, lake) }
+  claim every lake in @lakes { is_whole(@surface, lake) }
+  // No lake is overlooked: wherever water could stand, it's in one of these.
+  claim every cell in 0..@surface.heights.size { is_accounted_for(@surface, @lakes, cell) }
 
 pub fn Works.new(terrain: Terrain, houses: [Spot], design: Design) -> Works {
+  claim result.houses == houses
+
   walls = dam_parts.filter_map(part => (part, Wall(terrain, try design.dam(part))))
   var surface = terrain.ground
   for (_, wall) in walls { wall.raise(edit surface) }
 
   blocked = blocked_cells(terrain, surface)
   lakes = fill(surface, blocked)
+  prove every pool: Lake {
+    every bed in pool.bed {
+      if is_held(surface, pool) { is_under(lakes, bed.cell) }
+    }
+  } by {
+    is_found(terrain, surface, lakes, pool, bed.cell)
+  }
+
   dams = walls.map(((part, wall)) => BuiltDam {
     part,
     wall,
@@ -59,8 +75,18 @@ pub fn Works.new(terrain: Terrain, houses: [Spot], design: Design) -> Works {
 
 fn is_under(lakes: [Lake], cell: Cell) -> Bool { lakes.any(lake => lake.covers(cell)) }
 
+spec fn is_accounted_for(surface: Surface, lakes: [Lake], cell: Cell) -> Bool {
+  is_under(lakes, cell) or not holds_water(surface, cell)
+}
+
 // The cells whose streams now run into a wall. Every lake has at least one of them.
 fn blocked_cells(terrain: Terrain, surface: Surface) -> List<Cell> {
+  claim every cell, below in terrain.drainage.downstream {
+    if surface.has(cell) and surface.has(below) and surface.heights[below] > surface.heights[cell] {
+      result.has(cell)
+    }
+  }
+
   var blocked = List<Cell>()
   for cell, below in terrain.drainage.downstream {
     if surface.heights[below] > surface.heights[cell] { blocked.push(cell) }
@@ -70,10 +96,15 @@ fn blocked_cells(terrain: Terrain, surface: Surface) -> List<Cell> {
 }
 
 fn fill(surface: Surface, sources: [Cell]) -> List<Lake> {
-  claim every lake in result { is_brimful(surface, lake) }
+  claim every lake in result { is_whole(surface, lake) }
+  claim every source in sources { is_accounted_for(surface, result, source) }
 
   var lakes = List<Lake>()
-  for source in sources.sorted_by(cell => surface.heights[cell]) {
+  lowest_first = sources.sorted_by(cell => surface.heights[cell])
+  for at, source in lowest_first {
+    invariant every lake in lakes { is_whole(surface, lake) }
+    invariant every done in lowest_first[..at] { is_accounted_for(surface, lakes, done) }
+
     if is_under(lakes, source) { continue }
     lake = pour(surface, source)
     if not lake.bed.is_empty() { lakes.push(lake) }
@@ -122,6 +153,9 @@ pub fn Works.verdict(self) -> Verdict {
       any bed in lake.bed { bed.cell == house.cell() }
     }
   }
+
+  // The same without trusting the search: it fails exactly when water could stand on a house.
+  claim (result is :floods_houses) == any house in @houses { holds_water(@surface, house.cell()) }
 
   // The lakes that a day is run on are full at their outlets' levels, and never stand any higher.
   claim if result is :ready(scheme) {

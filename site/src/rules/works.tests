@@ -1,5 +1,6 @@
 import ./design { Dam }
 import ./gorge { dam_at, gorge_terrain, line }
+import ./grid { cell_count, cell_meters, columns }
 
 const gorge_map = gorge_terrain()
 
@@ -61,4 +62,54 @@ test "no lake is overlooked, however the dams are drawn" (a: Dam, b: Dam, tunnel
   works = Works(Terrain(1), houses, Design { dam_a: a, dam_b: b, tunnel })
   expect works.flooded() == houses.filter(house => pour(works.surface, house.cell()).bed.size > 0)
   expect (works.verdict() == :floods_houses) == (works.flooded().size > 0)
+}
+
+// How high water stands on each cell, found by drowning the whole map and letting it drain.
+fn levels_after_deluge(surface: Surface) -> List<Int> {
+  var levels = List.filled_by(cell_count, cell => {
+    if Spot.of_cell(cell).cells_from_edge() == 0 { surface.heights[cell] } else { Int.max_value() }
+  })
+
+  var is_draining = true
+  while is_draining {
+    is_draining = false
+    for step in 0..2 * cell_count {
+      cell = if step < cell_count { step } else { 2 * cell_count - 1 - step }
+      if levels[cell] == surface.heights[cell] { continue }
+      for next in [cell - columns, cell - 1, cell + 1, cell + columns] {
+        level = max(levels[next], surface.heights[cell])
+        if level < levels[cell] { (levels[cell], is_draining) = (level, true) }
+      }
+    }
+  }
+
+  levels
+}
+
+fn walled(terrain: Terrain, dams: [Dam]) -> Surface {
+  var surface = copy terrain.ground
+  for dam in dams {
+    foot = dam.line.spots().map(spot => terrain.height(spot)).sorted()[0]
+    for spot in dam.line.spots() {
+      surface.heights[spot.cell()] = max(surface.heights[spot.cell()], foot + dam.height * 10)
+    }
+  }
+
+  surface
+}
+
+test "on any terrain, the lakes are those that a deluge would leave" (seed: u16, a: Dam, b: Dam) {
+  set_time_limit(120s)
+  terrain = Terrain(seed)
+  works = Works(terrain, [], Design { dam_a: a, dam_b: b })
+  expect works.surface == walled(terrain, [a, b])
+
+  var levels = copy works.surface.heights
+  for lake in works.lakes {
+    for bed in lake.bed { levels[bed.cell] = lake.level }
+  }
+
+  expect levels == levels_after_deluge(works.surface)
+  expect works.lakes.sum(lake => lake.volume(works.surface))
+    == (levels.sum() - works.surface.heights.sum()) * cell_meters * cell_meters / 10
 }
