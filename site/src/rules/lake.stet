@@ -2,6 +2,8 @@
 import ./flooding { Step, rise, trace_spillway }
 import ./surface { Cell, Height, Surface, layer_volume }
 
+part proofs/lake
+
 // A cell under a lake. Its sill is the level at which its water joins up with the source's, so
 // drawing the lake down from the source can't drain this cell any lower.
 pub data Bed { cell: Cell, sill: Height }
@@ -24,7 +26,11 @@ pub fn pour(surface: Surface, source: Cell) -> Lake {
   require surface.has(source)
 
   claim is_brimful(surface, result)
-  claim if result.bed.is_empty() { not holds_water(surface, source) } else { is_whole(surface, result) }
+  claim if result.bed.is_empty() {
+    not holds_water(surface, source)
+  } else {
+    is_whole(surface, result)
+  }
 
   // The outlet is on the shore of a lake that covers the source.
   claim if result.bed.is_empty() {
@@ -38,7 +44,9 @@ pub fn pour(surface: Surface, source: Cell) -> Lake {
   spillway = trace_spillway(surface, flood)
   prove every pool: Lake {
     if is_held(surface, pool) and pool.covers(spillway[0]) { pool.level <= flood.level }
-  } by { has_no_lower_outlet(surface, pool, spillway) }
+  } by {
+    has_no_lower_outlet(surface, pool, spillway)
+  }
 
   Lake { level: flood.level, bed: bed_of(flood.steps[..flood.held]), spillway }
 }
@@ -74,6 +82,13 @@ pub spec fn is_held(surface: Surface, lake: Lake) -> Bool {
   }
 }
 
+// Two pourings of one lake may list its cells in different orders.
+pub spec fn is_same_lake(a: Lake, b: Lake) -> Bool {
+  a.level == b.level
+    and (every bed in a.bed { b.covers(bed.cell) })
+    and every bed in b.bed { a.covers(bed.cell) }
+}
+
 // Water can stand on this cell, in some pool of any shape or level. This asks nothing of a search.
 pub spec fn holds_water(surface: Surface, cell: Cell) -> Bool {
   any pool: Lake { is_held(surface, pool) and pool.covers(cell) }
@@ -87,28 +102,6 @@ pub proof fn has_no_lower_outlet(surface: Surface, lake: Lake, route: [Cell]) {
   if surface.heights[route[1]] < lake.level { has_no_lower_outlet(surface, lake, route[1..]) }
 }
 
-// A pool that meets a lake, and is at least as high, covers all of it.
-pub proof fn spreads_over(surface: Surface, lake: Lake, pool: Lake, shared: Cell) {
-  require is_whole(surface, lake) and is_held(surface, pool)
-  require lake.covers(shared) and pool.covers(shared) and pool.level >= lake.level
-  claim every bed in lake.bed { pool.covers(bed.cell) }
-
-  prove every i in 0..lake.bed.size {
-    pool.covers(lake.bed[i].cell) == pool.covers(lake.bed[0].cell)
-  } by { spreads_to_source(surface, lake, pool, i) }
-}
-
-proof fn spreads_to_source(surface: Surface, lake: Lake, pool: Lake, i: Int) {
-  require is_whole(surface, lake) and is_held(surface, pool)
-  require pool.level >= lake.level and 0 <= i < lake.bed.size
-  claim pool.covers(lake.bed[i].cell) == pool.covers(lake.bed[0].cell)
-  decreases i
-
-  if lake.bed[..i].find_where(bed => surface.touches(bed.cell, lake.bed[i].cell)) is some(j) {
-    spreads_to_source(surface, lake, pool, j)
-  }
-}
-
 // No pool that meets a lake is higher, since it would run out by the lake's spillway.
 pub proof fn is_highest(surface: Surface, lake: Lake, pool: Lake, shared: Cell) {
   require is_whole(surface, lake) and is_held(surface, pool)
@@ -119,6 +112,17 @@ pub proof fn is_highest(surface: Surface, lake: Lake, pool: Lake, shared: Cell) 
     spreads_over(surface, lake, pool, shared)
     has_no_lower_outlet(surface, pool, lake.spillway)
   }
+}
+
+// Wherever in a lake the water is poured, it makes that same lake.
+pub proof fn is_unique(surface: Surface, a: Lake, b: Lake, shared: Cell) {
+  require is_whole(surface, a) and is_whole(surface, b) and a.covers(shared) and b.covers(shared)
+  claim is_same_lake(a, b)
+
+  is_highest(surface, a, b, shared)
+  is_highest(surface, b, a, shared)
+  spreads_over(surface, a, b, shared)
+  spreads_over(surface, b, a, shared)
 }
 
 // The water took its steps lowest first, so a cell's sill is the highest of them so far.

@@ -3,7 +3,7 @@ import ./day { Plant, least_drop }
 import ./design { Design, Line, Part, dam_parts }
 import ./grid { Spot }
 import ./lake {
-  Lake, has_no_lower_outlet, holds_water, is_brimful, is_held, is_highest, is_whole, pour,
+  Lake, holds_water, is_brimful, is_held, is_highest, is_same_lake, is_unique, is_whole, pour,
 }
 import ./reservoir { Reservoir }
 import ./surface { Cell, Surface, meter }
@@ -44,6 +44,9 @@ pub type Works {
   pub readonly houses: List<Spot>,
 }
   claim every lake in @lakes { is_whole(@surface, lake) }
+  claim every dam in @dams {
+    if dam.lake is some(index) { 0 <= index < @lakes.size }
+  }
   // No lake is overlooked: wherever water could stand, it's in one of these.
   claim every cell in 0..@surface.heights.size { is_accounted_for(@surface, @lakes, cell) }
 
@@ -116,6 +119,8 @@ fn fill(surface: Surface, sources: [Cell]) -> List<Lake> {
 // A wall may also trap a puddle, or stand at the tail of the other dam's lake. So its own lake is
 // chosen both by size and by the size of the stream that the wall stops there.
 fn main_lake(terrain: Terrain, wall: Wall, blocked: [Cell], lakes: [Lake]) -> Int? {
+  claim if result is some(index) { 0 <= index < lakes.size }
+
   var best: Int? = none, best_weight = 0
   for cell in blocked {
     if not wall.spots.has(Spot.of_cell(terrain.drainage.downstream[cell])) { continue }
@@ -165,6 +170,32 @@ pub fn Works.verdict(self) -> Verdict {
       and scheme.plant.lower.brim() == scheme.lower.lake.level
   }
 
+  // They're the two dams' own lakes, which were checked for houses and have rings on the map.
+  claim if result is :ready(scheme) { @is_intake(scheme.upper) and @is_intake(scheme.lower) }
+
+  // They're two different lakes, with the upper one well above the lower, and the tunnel joins
+  // them.
+  claim if result is :ready(Scheme { upper, lower, .. }) {
+    upper.part != lower.part
+      and upper.lake.level - lower.lake.level >= least_drop
+      and (every bed in upper.lake.bed { not lower.lake.covers(bed.cell) })
+      and @joins(upper.lake, lower.lake)
+  }
+
+  // So no day is run with a house under water.
+  claim if result is :ready(Scheme { upper, lower, .. }) {
+    every house in @houses {
+      not upper.lake.covers(house.cell()) and not lower.lake.covers(house.cell())
+    }
+  }
+
+  // A design with nothing wrong is never refused.
+  claim if @lake(:dam_a) is some(a) and @lake(:dam_b) is some(b) and @dams.size == 2 {
+    if (a.level - b.level).abs() >= least_drop and @joins(a, b) and @buried().is_empty() {
+      result is :ready(_) | :floods_houses
+    }
+  }
+
   if not @flooded().is_empty() { return :floods_houses }
   if not @buried().is_empty() { return :buries_houses }
   if @dams.first_where(dam => dam.lake is none) is some(dry) { return :holds_nothing(dry.part) }
@@ -176,13 +207,41 @@ pub fn Works.verdict(self) -> Verdict {
   tunnel = @tunnel else return :missing(:tunnel)
   a = @intake(tunnel, :dam_a) else return :tunnel_misses(:dam_a)
   b = @intake(tunnel, :dam_b) else return :tunnel_misses(:dam_b)
+  prove every bed in a.lake.bed {
+    if b.lake.covers(bed.cell) { a.lake.level == b.lake.level }
+  } by {
+    is_unique(@surface, a.lake, b.lake, bed.cell)
+  }
+
   :ready(if lake_a.level > lake_b.level { connect(tunnel, a, b) } else { connect(tunnel, b, a) })
 }
 
+// The tunnel has an end in each of these lakes.
+spec fn Works.joins(self, a: Lake, b: Lake) -> Bool {
+  line = @tunnel?.line else return false
+  (from, to) = (line.from.cell(), line.to.cell())
+  (a.covers(from) and b.covers(to)) or (a.covers(to) and b.covers(from))
+}
+
+// The intake's lake is its dam's, poured again from an end of the tunnel.
+spec fn Works.is_intake(self, intake: Intake) -> Bool {
+  line = @tunnel?.line else return false
+  index = @dam(intake.part)?.lake else return false
+  (intake.mouth == line.from or intake.mouth == line.to)
+    and is_whole(@surface, intake.lake)
+    and intake.lake.bed[0].cell == intake.mouth.cell()
+    and is_same_lake(intake.lake, @lakes[index])
+}
+
 fn Works.intake(self, tunnel: Tunnel, part: Part) -> Intake? {
+  proved require @tunnel == tunnel
+  claim if result is some(intake) { intake.part == part and @is_intake(intake) }
+
   held = try @lake(part)
   mouth = try [tunnel.line.from, tunnel.line.to].first_where(end => held.covers(end.cell()))
-  Intake { part, mouth, lake: pour(@surface, mouth.cell()) }
+  lake = pour(@surface, mouth.cell())
+  proof is_unique(@surface, lake, held, mouth.cell())
+  Intake { part, mouth, lake }
 }
 
 // The machines lose a tenth of the energy, and the tunnel a hundredth for each kilometer.
