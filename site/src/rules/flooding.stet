@@ -46,6 +46,21 @@ pub spec fn is_basin(surface: Surface, steps: [Step], held: Int, level: Height) 
     }
 }
 
+// No cell was taken twice, and none while a lower one was beside the water.
+pub spec fn is_lowest_first(surface: Surface, steps: [Step]) -> Bool {
+  every count in 0..steps.size { is_next(surface, steps, count, steps[count]) }
+}
+
+spec fn is_next(surface: Surface, steps: [Step], count: Int, step: Step) -> Bool {
+  count <= steps.size and every i in 0..count {
+    steps[i].cell != step.cell and every next in 0..surface.heights.size {
+      if surface.touches(steps[i].cell, next) {
+        surface.heights[next] >= step.height or any j in 0..count { steps[j].cell == next }
+      }
+    }
+  }
+}
+
 // A tie goes to the cell that the water met first, so a dam overflows above its old stream.
 fn is_lower(a: Step, b: Step) -> Bool {
   a.height < b.height or (a.height == b.height and a.from < b.from)
@@ -58,6 +73,7 @@ pub fn rise(surface: Surface, source: Cell) -> Flood {
   claim surface.is_edge(result.steps[result.steps.size - 1].cell)
   claim is_connected(surface, result.steps)
   claim is_basin(surface, result.steps, result.held, result.level)
+  claim is_lowest_first(surface, result.steps)
 
   var steps = List<Step>(), held = 0, level = surface.heights[source]
   var is_reached = List.filled(surface.heights.size, false)
@@ -66,6 +82,7 @@ pub fn rise(surface: Surface, source: Cell) -> Flood {
   loop {
     invariant is_reached.size == surface.heights.size and is_heap(rim.items(), is_lower)
     invariant is_connected(surface, steps) and is_basin(surface, steps, held, level)
+    invariant is_lowest_first(surface, steps)
     invariant every step in steps { is_reached[step.cell] and not surface.is_edge(step.cell) }
     invariant every cell in 0..is_reached.size {
       if is_reached[cell] {
@@ -94,6 +111,7 @@ pub fn rise(surface: Surface, source: Cell) -> Flood {
 
     step = rim.pop(is_lower) else panic("every cell has a way to the edge")
     if is_reached[step.cell] { continue }
+    prove is_next(surface, steps, steps.size, step)
     if step.height > level {
       level = step.height
       held = steps.size

@@ -1,5 +1,5 @@
 // Fills a basin until it overflows.
-import ./flooding { Step, rise, trace_spillway }
+import ./flooding { Step, is_connected, is_lowest_first, rise, trace_spillway }
 import ./surface { Cell, Height, Surface, layer_volume }
 
 part proofs/lake
@@ -40,6 +40,9 @@ pub fn pour(surface: Surface, source: Cell) -> Lake {
       and any bed in result.bed { surface.touches(bed.cell, result.outlet()) }
   }
 
+  claim has_true_sills(surface, result.bed)
+  claim every bed in result.bed { bed.sill < result.level }
+
   flood = rise(surface, source)
   spillway = trace_spillway(surface, flood)
   prove every pool: Lake {
@@ -48,7 +51,9 @@ pub fn pour(surface: Surface, source: Cell) -> Lake {
     has_no_lower_outlet(surface, pool, spillway)
   }
 
-  Lake { level: flood.level, bed: bed_of(flood.steps[..flood.held]), spillway }
+  bed = bed_of(flood.steps[..flood.held])
+  proof sills_follow_steps(surface, flood.steps, bed)
+  Lake { level: flood.level, bed, spillway }
 }
 
 // A full lake that's all in one piece, with its outlet on its shore.
@@ -77,6 +82,28 @@ pub spec fn is_held(surface: Surface, lake: Lake) -> Bool {
       and every next in 0..surface.heights.size {
         if surface.touches(bed.cell, next) {
           lake.covers(next) or surface.heights[next] >= lake.level
+        }
+      }
+  }
+}
+
+// Each cell is listed once, in the order of their sills. The source's sill is its own ground, and
+// any other's is the least level at which water comes to it from a neighbor.
+pub spec fn has_true_sills(surface: Surface, bed: [Bed]) -> Bool {
+  every i, here in bed {
+    surface.has(here.cell)
+      and (every j in 0..i { bed[j].cell != here.cell and bed[j].sill <= here.sill })
+      and (every other in bed {
+        if surface.touches(other.cell, here.cell) {
+          here.sill <= max(other.sill, surface.heights[here.cell])
+        }
+      })
+      and if i == 0 {
+        here.sill == surface.heights[here.cell]
+      } else {
+        any j in 0..i {
+          surface.touches(bed[j].cell, here.cell)
+            and here.sill == max(bed[j].sill, surface.heights[here.cell])
         }
       }
   }
@@ -129,12 +156,24 @@ pub proof fn is_unique(surface: Surface, a: Lake, b: Lake, shared: Cell) {
 fn bed_of(steps: [Step]) -> List<Bed> {
   claim result.size == steps.size
   claim every i in 0..steps.size { result[i].cell == steps[i].cell }
+  claim every i in 0..steps.size { is_highest_step(steps, i, result[i].sill) }
 
   var bed = List<Bed>(), sill = Int.min_value()
-  for step in steps {
+  for at, step in steps {
+    invariant bed.size == at and sill == if at == 0 { Int.min_value() } else { bed[at - 1].sill }
+    invariant every i in 0..at {
+      bed[i].cell == steps[i].cell and is_highest_step(steps, i, bed[i].sill)
+    }
+
     sill = max(sill, step.height)
     bed.push(Bed { cell: step.cell, sill })
   }
 
   bed
+}
+
+spec fn is_highest_step(steps: [Step], last: Int, height: Height) -> Bool {
+  last < steps.size
+    and (every i in 0..=last { steps[i].height <= height })
+    and any i in 0..=last { steps[i].height == height }
 }

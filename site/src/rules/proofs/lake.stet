@@ -24,3 +24,40 @@ proof fn spreads_to_source(surface: Surface, lake: Lake, pool: Lake, i: Int) {
     spreads_to_source(surface, lake, pool, j)
   }
 }
+
+// Once a neighbor is under water, no step is higher than a cell until that cell has been taken.
+proof fn sills_follow_steps(surface: Surface, steps: [Step], bed: [Bed]) {
+  require is_connected(surface, steps) and is_lowest_first(surface, steps)
+  require bed.size <= steps.size
+  require every i, here in bed {
+    here.cell == steps[i].cell and is_highest_step(steps, i, here.sill)
+  }
+
+  claim has_true_sills(surface, bed)
+
+  prove every i in 0..bed.size {
+    every j in 0..i { bed[j].cell != bed[i].cell and bed[j].sill <= bed[i].sill }
+  }
+
+  prove every i in 0..bed.size {
+    every j in 0..i {
+      every k in j + 1..i {
+        if surface.touches(steps[j].cell, steps[i].cell) { steps[k].height <= steps[i].height }
+      }
+    }
+  }
+
+  prove every i in 0..bed.size {
+    every j in 0..bed.size {
+      if surface.touches(bed[j].cell, bed[i].cell) {
+        bed[i].sill <= max(bed[j].sill, steps[i].height)
+      }
+    }
+  }
+
+  prove every i in 1..bed.size {
+    0 <= steps[i].from < i
+      and surface.touches(bed[steps[i].from].cell, bed[i].cell)
+      and bed[i].sill == max(bed[steps[i].from].sill, steps[i].height)
+  }
+}
