@@ -21,6 +21,16 @@ pub fn Lake.volume(self, surface: Surface) -> Int {
   @bed.sum(bed => @level - surface.heights[bed.cell]) * layer_volume
 }
 
+// The cubic meters that lie on the map once the lake has been drawn down to a level from its
+// source. A pool behind a higher sill stays at that sill.
+pub spec fn Lake.volume_at(self, surface: Surface, level: Int) -> Int {
+  @bed.sum(bed => if surface.has(bed.cell) {
+    max(level, bed.sill) - surface.heights[bed.cell]
+  } else {
+    0
+  }) * layer_volume
+}
+
 // Pours water on the source until some of it runs off the map.
 pub fn pour(surface: Surface, source: Cell) -> Lake {
   require surface.has(source)
@@ -87,26 +97,31 @@ pub spec fn is_held(surface: Surface, lake: Lake) -> Bool {
   }
 }
 
-// Each cell is listed once, in the order of their sills. The source's sill is its own ground, and
-// any other's is the least level at which water comes to it from a neighbor.
-pub spec fn has_true_sills(surface: Surface, bed: [Bed]) -> Bool {
+// Each cell is listed once, with the lowest sills first.
+pub spec fn is_in_sill_order(bed: [Bed]) -> Bool {
   every i, here in bed {
-    surface.has(here.cell)
-      and (every j in 0..i { bed[j].cell != here.cell and bed[j].sill <= here.sill })
-      and (every other in bed {
-        if surface.touches(other.cell, here.cell) {
-          here.sill <= max(other.sill, surface.heights[here.cell])
-        }
-      })
-      and if i == 0 {
-        here.sill == surface.heights[here.cell]
-      } else {
-        any j in 0..i {
-          surface.touches(bed[j].cell, here.cell)
-            and here.sill == max(bed[j].sill, surface.heights[here.cell])
-        }
-      }
+    every j in 0..i { bed[j].cell != here.cell and bed[j].sill <= here.sill }
   }
+}
+
+// The source's sill is its own ground, and any other cell's is the least level at which water comes
+// to it from a neighbor.
+pub spec fn has_true_sills(surface: Surface, bed: [Bed]) -> Bool {
+  is_in_sill_order(bed) and every i in 0..bed.size { is_true_sill(surface, bed, i) }
+}
+
+spec fn is_true_sill(surface: Surface, bed: [Bed], i: Int) -> Bool {
+  here = bed.get(i) else return false
+  ground = surface.heights.get(here.cell) else return false
+  is_least = every other in bed {
+    if surface.touches(other.cell, here.cell) { here.sill <= max(other.sill, ground) }
+  }
+
+  is_reached = any j in 0..i {
+    surface.touches(bed[j].cell, here.cell) and here.sill == max(bed[j].sill, ground)
+  }
+
+  if i == 0 { here.sill == ground } else { is_least and is_reached }
 }
 
 // Two pourings of one lake may list its cells in different orders.

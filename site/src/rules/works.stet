@@ -3,7 +3,8 @@ import ./day { Plant, least_drop }
 import ./design { Design, Line, Part, dam_parts }
 import ./grid { Spot }
 import ./lake {
-  Lake, holds_water, is_brimful, is_held, is_highest, is_same_lake, is_unique, is_whole, pour,
+  Lake, has_true_sills, holds_water, is_brimful, is_held, is_highest, is_in_sill_order, is_same_lake, is_unique,
+  is_whole, pour,
 }
 import ./reservoir { Reservoir }
 import ./surface { Cell, Surface, meter }
@@ -182,7 +183,12 @@ pub fn Works.verdict(self) -> Verdict {
       and @joins(upper.lake, lower.lake)
   }
 
-  // So no day is run with a house under water.
+  // The water that a day counts is the water in those lakes on the map.
+  claim if result is :ready(Scheme { plant, upper, lower }) {
+    plant.upper.measures(@surface, upper.lake) and plant.lower.measures(@surface, lower.lake)
+  }
+
+  // No day is run with a house under water.
   claim if result is :ready(Scheme { upper, lower, .. }) {
     every house in @houses {
       not upper.lake.covers(house.cell()) and not lower.lake.covers(house.cell())
@@ -229,6 +235,7 @@ spec fn Works.is_intake(self, intake: Intake) -> Bool {
   index = @dam(intake.part)?.lake else return false
   (intake.mouth == line.from or intake.mouth == line.to)
     and is_whole(@surface, intake.lake)
+    and has_true_sills(@surface, intake.lake.bed)
     and intake.lake.bed[0].cell == intake.mouth.cell()
     and is_same_lake(intake.lake, @lakes[index])
 }
@@ -246,6 +253,8 @@ fn Works.intake(self, tunnel: Tunnel, part: Part) -> Intake? {
 
 // The machines lose a tenth of the energy, and the tunnel a hundredth for each kilometer.
 fn connect(tunnel: Tunnel, take upper: Intake, take lower: Intake) -> Scheme {
+  proved require is_in_sill_order(upper.lake.bed) and is_in_sill_order(lower.lake.bed)
+
   efficiency = 900 - tunnel.meters / 100
   plant = Plant { upper: Reservoir(upper.lake), lower: Reservoir(lower.lake), efficiency }
   Scheme { plant, upper, lower }
