@@ -31,6 +31,9 @@
 .tag.hint { background: var(--lamp); color: #2a1f00 }
 .tag.outlet { background: var(--outlet); color: #2a1200 }
 
+/* A pulse at the edge of the map would reach past a phone's margin, and make the page scroll. */
+.cropped { position: absolute; inset: 0; overflow: hidden }
+
 .pulse {
   inset: -1.8em;
   border: 2px solid var(--outlet);

@@ -52,7 +52,7 @@ view DamTags(part: Part) {
   // An outlet that's far from its dam is easy to overlook.
   if spill_of(game.works, part) is some(:saddle(meters) | :off_map(meters)) {
     outlet = Spot.of_cell(lake.outlet())
-    <Pin spot={outlet}><span class="pulse"></span></Pin>
+    <div class="cropped"><Pin spot={outlet}><span class="pulse"></span></Pin></div>
     if meters >= 500 { <Tag spots={[outlet]} kind="outlet">"Spills here"</Tag> }
   }
 }

@@ -1,0 +1,102 @@
+// Every lake's outlet is always marked, and no claim says what the page draws.
+import test_tabs { BrowserTab, css, wait }
+import ./player { advice, card, deep_tunnel, draw, high_dam, map, open_game, pull }
+import ./rules/gorge { line }
+import ./rules/grid { columns, rows }
+
+with test_tabs
+
+const windows = [(1440, 900), (390, 800)]
+
+// With high_dam and deep_tunnel, this makes a design that can run, and traps a pond.
+const slanting_dam = line(52, 70, 64, 66)
+
+fn open_in(window: (Int, Int)) -> BrowserTab {
+  tab = open_game()
+  tab.resize(window.0, window.1)
+  tab
+}
+
+// The cells that have these rings. Each ring has to be centered on its cell, and wholly in the
+// window.
+fn ringed(tab: BrowserTab, rings: Str) -> List<(Int, Int)> {
+  if tab.count(rings) == 0 { return [] }
+  (frame, window) = (tab.bounding_box(map), tab.bounding_box(css("html")))
+  var cells = List<(Int, Int)>()
+  for ring in tab.bounding_boxes(rings) {
+    x = (ring.x + ring.width / 2.0 - frame.x) / frame.width * F64(columns) - 0.5
+    y = (ring.y + ring.height / 2.0 - frame.y) / frame.height * F64(rows) - 0.5
+    expect x.is_near(x.round(), 0.1) and y.is_near(y.round(), 0.1)
+    expect ring.width >= 5.0 and ring.x >= 0.0 and ring.x + ring.width <= window.width
+    cells.push((x.round().to_int_clamped(), y.round().to_int_clamped()))
+  }
+
+  cells.sorted()
+}
+
+fn lake_rings(tab: BrowserTab) -> List<(Int, Int)> { ringed(tab, css(".pin .ring:not(.pond)")) }
+
+fn pond_rings(tab: BrowserTab) -> List<(Int, Int)> { ringed(tab, css(".pin .ring.pond")) }
+
+test "a lake and its pond are ringed as the dam is drawn, at any size, until it's taken back" {
+  set_time_limit(120s)
+  tab = open_game()
+  pull(tab, line(46, 33, 50, 56))
+  expect lake_rings(tab) == [(124, 29)] and pond_rings(tab) == [(49, 41)]
+  tab.pointer_up()
+  for (width, height) in [(320, 568), (390, 800), (800, 390), (1024, 768), (2560, 1440)] {
+    tab.resize(width, height)
+    expect lake_rings(tab) == [(124, 29)] and pond_rings(tab) == [(49, 41)]
+    expect not tab.overflows_horizontally(css("html"))
+  }
+
+  tab.click("Undo")
+  expect lake_rings(tab).is_empty() and pond_rings(tab).is_empty()
+}
+
+test "an outlet on any edge of the map has its ring, and the page still fits" {
+  set_time_limit(120s)
+  tab = open_in(each(windows))
+  for (dam, outlet) in [
+    (line(14, 46, 0, 56), (0, 56)),
+    (line(139, 53, 143, 73), (143, 75)),
+    (line(90, 0, 65, 21), (58, 0)),
+    (line(73, 88, 102, 81), (85, 95)),
+  ] {
+    draw(tab, dam)
+    expect lake_rings(tab) == [outlet] and pond_rings(tab).is_empty()
+    expect not tab.overflows_horizontally(css("html"))
+    tab.click("Clear")
+  }
+}
+
+test "a far outlet on the east edge is pointed out, and a phone doesn't scroll sideways for it" {
+  set_time_limit(120s)
+  tab = open_game("/?valley=4")
+  tab.resize(390, 800)
+
+  // This holds the pulse round the ring at its widest.
+  tab.set_reduced_motion(true)
+  draw(tab, line(80, 46, 83, 66))
+  expect card(tab, :dam_a).contains("Spills off the map, 3.1 km away.")
+  expect lake_rings(tab) == [(143, 45)] and tab.count(css(".pulse")) == 1
+  expect not tab.overflows_horizontally(css("html"))
+}
+
+test "the rings stay on the outlets while a day fills and drains the lakes" {
+  set_time_limit(120s)
+  tab = open_in(each(windows))
+  tab.set_frame_rate(2)
+  for part in [high_dam, slanting_dam, deep_tunnel] { draw(tab, part) }
+
+  tab.click("Run the day")
+  var seen = Set<Text>()
+  for _ in 0..9 {
+    wait(2s)
+    seen.add(advice(tab))
+    expect lake_rings(tab) == [(60, 67), (68, 26)] and pond_rings(tab) == [(55, 69)]
+  }
+
+  expect seen.has("Pumping uphill") and seen.has("The lights are on")
+  expect tab.value("Time of day") == "1440"
+}
