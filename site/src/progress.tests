@@ -1,5 +1,6 @@
 import test_tabs { BrowserTab, css, wait }
-import ./player { advice, draw, draw_scheme, low_dam, open_game, total }
+import ./player { advice, draw, draw_scheme, high_dam, low_dam, open_game, total }
+import ./rules/gorge { line }
 
 with test_tabs
 
@@ -23,6 +24,24 @@ test "stars come from finishing a day, and a dearer win doesn't take them away" 
   tab.reload()
   expect tab.count(css(".met")) == 3 and tab.is_visible("Best so far: $168M")
   expect total(tab) == "$202M"
+}
+
+test "a meter too much, in the middle of a winning day, drowns the village and earns nothing" {
+  set_time_limit(120s)
+  tab = open_game()
+  tab.set_frame_rate(2)
+  draw(tab, high_dam)
+  draw(tab, line(56, 44, 56, 52))
+  tab.type("Height of Dam B", "7")
+  draw(tab, line(70, 24, 58, 48))
+  tab.type("Time of day", "1200")
+  tab.click("Resume")
+  tab.type("Height of Dam B", "8")
+  wait(5s)
+  expect advice(tab) == "This drowns 13 houses in Kelthwaite" and tab.count(css(".met")) == 0
+  expect tab.is_disabled("Run the day") and tab.is_disabled("Time of day")
+  _ = finish_day(tab, 7)
+  expect tab.count(css(".met")) == 3
 }
 
 test "each valley keeps its own design, and leaving one ends its day and its history" {
