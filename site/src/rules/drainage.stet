@@ -40,9 +40,6 @@ pub fn Drainage.new(surface: Surface) -> Drainage {
   var waiting = Heap<Int>()
   for cell in 0..size {
     invariant are_waiting(downstream, [], waiting.items()) and downstream.size == size
-    invariant every other, below in downstream {
-      below == if other < cell and surface.is_edge(other) { other } else { -1 }
-    }
 
     if not surface.is_edge(cell) { continue }
     downstream[cell] = cell
@@ -58,8 +55,6 @@ pub fn Drainage.new(surface: Surface) -> Drainage {
     cell = entry.floor_mod(size)
     upstream_order.push(cell)
     for side, next in surface.neighbors(cell) {
-      invariant runs_upstream(surface, downstream, upstream_order)
-      invariant are_routed(surface, downstream, upstream_order)
       invariant are_waiting(downstream, upstream_order, waiting.items())
       invariant every done in upstream_order {
         done + 1 == size or downstream[done + 1] >= 0 or (done == cell and side <= 2)

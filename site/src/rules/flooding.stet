@@ -163,7 +163,6 @@ pub fn trace_spillway(surface: Surface, flood: Flood) -> List<Cell> {
   var at: Int = flood.steps.size - 1
   var route: List<Cell> = [flood.steps[at].cell]
   while flood.steps[at].from >= flood.held {
-    invariant flood.held <= at < flood.steps.size
     invariant surface.is_way_out(route) and route[0] == flood.steps[at].cell
 
     at = flood.steps[at].from

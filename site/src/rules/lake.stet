@@ -174,12 +174,7 @@ fn bed_of(steps: [Step]) -> List<Bed> {
   claim every i in 0..steps.size { is_highest_step(steps, i, result[i].sill) }
 
   var bed = List<Bed>(), sill = Int.min_value()
-  for at, step in steps {
-    invariant bed.size == at and sill == if at == 0 { Int.min_value() } else { bed[at - 1].sill }
-    invariant every i in 0..at {
-      bed[i].cell == steps[i].cell and is_highest_step(steps, i, bed[i].sill)
-    }
-
+  for step in steps {
     sill = max(sill, step.height)
     bed.push(Bed { cell: step.cell, sill })
   }

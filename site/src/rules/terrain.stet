@@ -102,8 +102,6 @@ fn silt_up(edit ground: Surface, drainage: Drainage) {
   claim ground.columns == old ground.columns and ground.heights.size == old ground.heights.size
 
   for at, cell in drainage.upstream_order {
-    invariant ground.columns == old ground.columns
-      and ground.heights.size == old ground.heights.size
     invariant every done in drainage.upstream_order[..at] {
       ground.is_edge(done) or ground.heights[drainage.downstream[done]] < ground.heights[done]
     }

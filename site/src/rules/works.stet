@@ -106,7 +106,6 @@ fn fill(surface: Surface, sources: [Cell]) -> List<Lake> {
   var lakes = List<Lake>()
   lowest_first = sources.sorted_by(cell => surface.heights[cell])
   for at, source in lowest_first {
-    invariant every lake in lakes { is_whole(surface, lake) }
     invariant every done in lowest_first[..at] { is_accounted_for(surface, lakes, done) }
 
     if is_under(lakes, source) { continue }

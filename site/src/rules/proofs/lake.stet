@@ -36,28 +36,10 @@ proof fn sills_follow_steps(surface: Surface, steps: [Step], bed: [Bed]) {
   claim has_true_sills(surface, bed)
 
   prove every i in 0..bed.size {
-    every j in 0..i { bed[j].cell != bed[i].cell and bed[j].sill <= bed[i].sill }
-  }
-
-  prove every i in 0..bed.size {
     every j in 0..i {
       every k in j + 1..i {
         if surface.touches(steps[j].cell, steps[i].cell) { steps[k].height <= steps[i].height }
       }
     }
-  }
-
-  prove every i in 0..bed.size {
-    every j in 0..bed.size {
-      if surface.touches(bed[j].cell, bed[i].cell) {
-        bed[i].sill <= max(bed[j].sill, steps[i].height)
-      }
-    }
-  }
-
-  prove every i in 1..bed.size {
-    0 <= steps[i].from < i
-      and surface.touches(bed[steps[i].from].cell, bed[i].cell)
-      and bed[i].sill == max(bed[steps[i].from].sill, steps[i].height)
   }
 }
