@@ -81,6 +81,9 @@ test "a far outlet on the east edge is pointed out, and a phone doesn't scroll s
   expect card(tab, :dam_a).contains("Spills off the map, 3.1 km away.")
   expect lake_rings(tab) == [(143, 45)] and tab.count(css(".pulse")) == 1
   expect not tab.overflows_horizontally(css("html"))
+
+  // The ring hangs over into the margin, which it wouldn't if the map cut it off.
+  expect tab.overflows_horizontally(css("main"))
 }
 
 test "the rings stay on the outlets while a day fills and drains the lakes" {
