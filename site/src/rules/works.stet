@@ -3,12 +3,12 @@ import ./day { Plant, least_drop }
 import ./design { Design, Line, Part, dam_parts }
 import ./grid { Spot }
 import ./lake {
-  Lake, has_true_sills, holds_water, is_brimful, is_held, is_highest, is_in_sill_order, is_same_lake, is_unique,
-  is_whole, pour,
+  Lake, has_true_sills, holds_water, is_brimful, is_held, is_highest, is_in_sill_order,
+  is_same_lake, is_unique, is_whole, pour,
 }
 import ./reservoir { Reservoir }
 import ./surface { Cell, Surface, meter }
-import ./terrain { Terrain, runs_downhill }
+import ./terrain { Terrain }
 import ./wall { Millions, Wall }
 
 part proofs/works
