@@ -8,6 +8,7 @@ It's written in Stet, whose pages are experimental, and it has only been tried i
     stet run --watch    # serves it at http://127.0.0.1:8080
     stet test           # needs Node 22.15 or later, and Chromium
     stet prove
+    slow/atlas.sh       # checks all 999 valleys as JavaScript, in a minute or two
 
 ## How to play
 
@@ -25,29 +26,49 @@ Shift, Enter and Escape do what the pointer does.
 ## The rules, and what's proved
 
 The proofs are about the code in site/src/rules/, for calls that return. That it always returns,
-without a panic, is only tested.
+without a panic, is only tested. They start from the ground with the walls on it, and putting the
+walls there is only tested.
 
 **A lake never stands above its lowest outlet, and that outlet is always marked.**
-- Proved: a full lake is exactly as high as its outlet, water can run from there off the map
-  without climbing above that level, and no way out is lower. A lake never rises above that level
-  during a day.
+- Proved: a full lake is in one piece, and exactly as high as an outlet on its shore. Water can run
+  from there off the map without climbing above that level, and no way out is lower. A lake never
+  rises above that level during a day.
 - Only tested: that the page draws the ring on that outlet, and the water where the rules put it.
+  The rings are measured on lakes and ponds, on all four edges and through a running day, at a
+  desktop's size and a phone's. No test sees a ring's color, or whether something lies over it.
 
 **Water moved between the lakes is conserved in whole units,** which are cubic meters.
-- Proved: at every minute the two lakes hold the same total, and neither has less than nothing or
-  more than its capacity.
-- Proved: from dawn, each lit minute is paid for by water that fell, and the lights only go out when
-  there's too little water or drop for another minute.
-- Only tested: working out a lake's capacity and level from its shape, the town's demand, and how
-  fast the pumps lift.
+- Proved: at every minute the two lakes hold the same total, and neither has more than its capacity.
+  That neither has less than nothing is a limit on their type, checked at run time if not proved.
+- Proved: that water is the water on the map. For each decimeter from the tunnel's mouth to the brim,
+  a lake's table gives just what its cells gain, leaving out pools that are stranded behind a rise.
+  Its level is read from that table, rounded down.
+- Proved: the upper lake starts with nothing. In each minute until dawn, the pumps lift all the units
+  that the wind pays for and no more, unless they run out of water or room. After dawn none goes up.
+- Proved: each lit minute lets fall the fewest units that pay for it. The lights only go out when
+  there's too little water or drop for another minute, and then nothing moves.
+- Proved: over the same drop, water gives back no more megawatts than lifted it.
+- Only tested: the figures that those sums use, which are a cell's area, a unit's energy, the drop,
+  the losses, the wind and the town's demand.
 
 **A design fails if a full lake would cover any house.**
-- Proved: a design is refused for flooding exactly when one of the lakes that were found covers a
-  house, and no such lake stops short of lower ground beside it.
-- Only tested: that every lake is found, including side ponds that a wall traps.
+- Proved: a design is refused for flooding exactly when water could stand on one of the valley's
+  houses, in a pool of any shape or level. No terrain has a hollow of its own, and every lake is
+  found, including side ponds that a wall traps.
+- Proved: a day runs on two of those lakes, with the same cells and levels. They share no cell, cover
+  no house, are at least 10 m apart in height, and have an end of the tunnel each.
+- Proved: if the two dams' lakes are like that, and no house is flooded or built over, the design can
+  run.
+- Only tested: which of the lakes behind a wall counts as that dam's own.
 
-The terrain, the prices, the stars, the saving and everything on the screen are only tested. A valley
-is kept only if the surveyor finds a design that works there, which is checked each time one is made.
+**A valley never changes,** since a saved design and its best price would then mean nothing.
+- Only tested: site/src/rules/atlas.csv pins the ground, houses and targets of all 999, and the
+  surveyor's design wins in each. atlas.tests says what to do if one has to change. A save doesn't
+  record which ground it was made on.
+
+The look of the terrain, the prices, the stars, the saving and everything on the screen are only
+tested. A valley is kept only if the surveyor finds a design that works there, which is checked each
+time one is made.
 
 ## What the brief left open
 
@@ -57,12 +78,14 @@ is kept only if the surveyor finds a design that works there, which is checked e
   of wall, and it can't run through a house. A tunnel costs $40,000 a meter, along and down.
 - Each way, the machines lose 10% of the energy, and the tunnel 1% for each kilometer. The turbines
   need a drop of 10 m. Once the lights are out they stay out.
+- A minute's water is priced by the drop at the start of that minute. That slightly favors the player,
+  and most of all with lakes that fill in a few minutes, so energy isn't conserved exactly.
 - A house that's exactly at the waterline is dry. Going over budget costs stars, but is allowed.
 
 ## The code
 
 In site/src/, rules/ has the game with no page in it, paint/ draws on the canvases, and views/ has
-the markup. The files beside them hold the state and the wording.
+the markup. The files beside them hold the state and the wording. rules/proofs/ has lemmas.
 
 The page uses Stet's look, icons, dialog, shortcuts and extra/undo. It leaves out extra/zoomable and
 extra/gestures, since they pan with a drag and here a drag draws. A pinch is left to the browser. It
