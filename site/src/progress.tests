@@ -79,6 +79,16 @@ test "two tabs keep each other's work, and a bad address opens the last valley" 
   expect first.texts(css("nav span")) == ["Valley 3 Dun Fells"]
 }
 
+test "a drag in an older tab doesn't erase a design that was drawn in another" {
+  set_time_limit(120s)
+  (older, newer) = (open_game(), open_game())
+  draw_scheme(newer)
+  draw(older, line(10, 10, 20, 10))
+  older.click("Undo")
+  newer.reload()
+  expect total(newer) == "$202M"
+}
+
 test "a saved design that's off the map is set aside" {
   set_time_limit(120s)
   tab = open_game()
