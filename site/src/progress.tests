@@ -89,6 +89,60 @@ test "a drag in an older tab doesn't erase a design that was drawn in another" {
   expect total(newer) == "$202M"
 }
 
+type Change = draw_dam | move_end | slide | trim | undo | redo | clear
+
+fn make(tab: BrowserTab, change: Change) {
+  match change {
+    :draw_dam => draw(tab, low_dam)
+    :move_end => draw(tab, line(64, 64, 65, 64))
+    :slide => tab.type("Height of Dam A", "100")
+    :trim => tab.click(css(".part .link"))
+    :undo => tab.click("Undo")
+    :redo => tab.click("Redo")
+    :clear => tab.click("Clear")
+  }
+}
+
+fn cards(tab: BrowserTab) -> List<Text> { tab.texts(css(".price, .height span")) }
+
+test "tabs on one valley share every change, and neither can undo the other's" {
+  set_time_limit(240s)
+  tabs = [open_game(), open_game()]
+  for (turn, change) in [
+    (0, Change.draw_dam),
+    (1, :move_end),
+    (0, :slide),
+    (1, :trim),
+    (1, :undo),
+    (1, :redo),
+    (0, :clear),
+  ] {
+    (tab, other) = (tabs[turn], tabs[1 - turn])
+    before = cards(tab)
+    make(tab, change)
+    expect cards(tab) != before and cards(other) == cards(tab)
+    expect other.is_disabled("Undo") and other.is_disabled("Redo")
+  }
+}
+
+test "a tab that slept through another's save catches up when it wakes" {
+  set_time_limit(120s)
+  tab = open_game("/?valley=999")
+  tab.hide()
+  tab.store(:local, "two-lakes", old_save, is_heard: false)
+  tab.show()
+  expect total(tab) == "$218M"
+}
+
+test "a save for another valley leaves this one's day and its Undo alone" {
+  set_time_limit(120s)
+  (first, second) = (open_game("/?valley=1"), open_game("/?valley=3"))
+  draw_scheme(first)
+  first.type("Time of day", "600")
+  draw(second, low_dam)
+  expect first.value("Time of day") == "600" and first.is_enabled("Undo")
+}
+
 test "a saved design that's off the map is set aside" {
   set_time_limit(120s)
   tab = open_game()
