@@ -107,11 +107,25 @@ fn change_to(changed: Design) {
   settle(changed)
 }
 
-// Every change to the design comes through here.
+// Takes up another tab's change to this valley. The history goes, or Undo would erase that change.
+pub fn follow_save() {
+  saved = progress.design_for(@valley.number)
+  if saved == @settled { return }
+  @history.clear()
+  show(saved)
+  select_needed()
+}
+
+// Every change that this tab makes to the design comes through here.
 fn settle(changed: Design) {
+  // Saving comes first, since it calls follow_save if it finds a change that this tab had missed.
+  progress.save_design(@valley.number, changed)
+  show(changed)
+}
+
+fn show(changed: Design) {
   playback.stop()
   @settled = changed
   @drag = none
   @tuning = none
-  progress.save_design(@valley.number, changed)
 }

@@ -1,6 +1,7 @@
 // What the browser remembers between visits.
 import json { Json }
 import storage
+import ./game
 import ./rules/design { Design }
 import ./rules/valley { Number }
 import ./rules/wall { Millions }
@@ -11,7 +12,15 @@ Attempt is Json
 data Progress { last_opened: Number = 1, attempts: Map<Int, Attempt> = Map() }
 Progress is Json
 
-live saved = storage.slot("two-lakes", Progress {})
+live saved = storage.slot("two-lakes", Progress {}, on.outside_change: game.follow_save())
+
+// A tab that the browser has frozen isn't told of other tabs' saves.
+task catch_up {
+  loop {
+    await Window.wait_for(["visibilitychange"])
+    @saved.read_again()
+  }
+}
 
 pub fn last_opened() -> Number { @saved.value.last_opened }
 

@@ -134,6 +134,37 @@ test "a tab that slept through another's save catches up when it wakes" {
   expect total(tab) == "$218M"
 }
 
+test "a tab that never hears of another's save still shows what it saved itself" {
+  set_time_limit(120s)
+  tab = open_game("/?valley=999")
+  tab.store(:local, "two-lakes", old_save, is_heard: false)
+  draw(tab, low_dam)
+  shown = cards(tab)
+  tab.reload()
+  expect cards(tab) == shown
+}
+
+test "a design that couldn't be saved stays on the map when its tab is hidden and shown" {
+  set_time_limit(120s)
+  tab = open_game()
+  draw(tab, high_dam)
+  tab.set_storage_full(true)
+  draw(tab, low_dam)
+  tab.hide()
+  tab.show()
+  expect total(tab) == "${48 + 57}M" and tab.is_enabled("Undo")
+}
+
+test "a design that couldn't be saved stays on the map when another valley is saved" {
+  set_time_limit(120s)
+  tab = open_game()
+  tab.set_storage_full(true)
+  draw(tab, low_dam)
+  tab.set_storage_full(false)
+  tab.store(:local, "two-lakes", old_save)
+  expect total(tab) == "$57M" and tab.is_enabled("Undo")
+}
+
 test "a save for another valley leaves this one's day and its Undo alone" {
   set_time_limit(120s)
   (first, second) = (open_game("/?valley=1"), open_game("/?valley=3"))
