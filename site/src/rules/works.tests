@@ -56,6 +56,30 @@ test "each mistake is named" {
   expect verdict_of(Design { ..good, tunnel: line(9, 48, 61, 48) }) == :tunnel_misses(:dam_a)
 }
 
+// In the first valley. The lower lake is the larger, and laps at the foot of the upper dam.
+test "two dams on one stream have a lake each, and a tunnel can join them" {
+  (upper, lower) = (line(64, 83, 44, 79), line(53, 73, 67, 73))
+  dams = Design { dam_a: Dam { line: upper, height: 55 }, dam_b: Dam { line: lower, height: 59 } }
+  works = Works(Terrain(1), [], dams)
+  expect works.verdict() == :missing(:tunnel)
+  expect works.lake(:dam_a)?.level == 4523 and works.lake(:dam_b)?.level == 4128
+
+  joined = Works(Terrain(1), [], Design { ..dams, tunnel: line(60, 84, 59, 77) })
+  expect joined.verdict() is :ready(_)
+}
+
+test "a tunnel can use any lake behind a wall that crosses several streams" {
+  wide = Dam { line: line(113, 59, 105, 79), height: 83 }
+  dams = Design { dam_a: wide, dam_b: Dam { line: line(67, 25, 71, 29), height: 51 } }
+  behind = Works(Terrain(1), [], Design { dam_a: wide }).lakes
+  expect behind.size == 3
+  for lake in behind {
+    tunnel = Line { from: Spot.of_cell(lake.bed[0].cell), to: Spot { x: 70, y: 24 } }
+    works = Works(Terrain(1), [], Design { ..dams, tunnel })
+    expect works.verdict() is :ready(_) and works.lake(:dam_a) == lake
+  }
+}
+
 test "no lake is overlooked, however the dams are drawn" (a: Dam, b: Dam, tunnel: Line) {
   set_time_limit(120s)
   houses = (a.line.spots() + b.line.spots()).flat_map(spot => [spot.moved(1, 0), spot.moved(0, -1)])
