@@ -221,6 +221,24 @@ pub fn Works.verdict(self) -> Verdict {
   :ready(if lake_a.level > lake_b.level { connect(tunnel, a, b) } else { connect(tunnel, b, a) })
 }
 
+// A sound design is never refused, whichever lakes were taken for the dams' own. It's enough that
+// the tunnel joins water at one wall to water at the other, well above or below it.
+pub proof fn refuses_no_sound_design(works: Works, a: Lake, b: Lake) {
+  require works.lakes.has(a) and works.lakes.has(b) and works.dams.size == 2
+  require works.dam(:dam_a) is some(dam) and lies_against(works.surface, a, dam.wall)
+  require works.dam(:dam_b) is some(dam) and lies_against(works.surface, b, dam.wall)
+  require works.joins(a, b) and (a.level - b.level).abs() >= least_drop
+  require works.buried().is_empty()
+  claim works.verdict() is :ready(_) | :floods_houses
+}
+
+// Some of the lake is next to some of the wall.
+spec fn lies_against(surface: Surface, lake: Lake, wall: Wall) -> Bool {
+  any spot in wall.spots {
+    any bed in lake.bed { surface.touches(spot.cell(), bed.cell) }
+  }
+}
+
 // The tunnel has an end in each of these lakes.
 spec fn Works.joins(self, a: Lake, b: Lake) -> Bool {
   line = @tunnel?.line else return false
