@@ -45,11 +45,10 @@ pub type Works {
   pub readonly houses: List<Spot>,
 }
   claim every lake in @lakes { is_whole(@surface, lake) }
-  claim every dam in @dams {
-    if dam.lake is some(index) { 0 <= index < @lakes.size }
-  }
+  claim are_among(@dams, @lakes)
   // No lake is overlooked: wherever water could stand, it's in one of these.
   claim every cell in 0..@surface.heights.size { is_accounted_for(@surface, @lakes, cell) }
+  claim if @tunnel is some(tunnel) { follows_tunnel(@surface, @lakes, @dams, tunnel.line) }
 
 pub fn Works.new(terrain: Terrain, houses: [Spot], design: Design) -> Works {
   claim result.houses == houses
@@ -68,12 +67,14 @@ pub fn Works.new(terrain: Terrain, houses: [Spot], design: Design) -> Works {
     is_found(terrain, surface, lakes, pool, bed.cell)
   }
 
-  dams = walls.map(((part, wall)) => BuiltDam {
+  var dams = walls.map(((part, wall)) => BuiltDam {
     part,
     wall,
     lake: main_lake(terrain, wall, blocked, lakes),
   })
 
+  share_out(surface, lakes, edit dams)
+  if design.tunnel is some(line) { follow_tunnel(surface, lakes, edit dams, line) }
   Works { surface, dams, lakes, tunnel: design.tunnel.map(line => bore(terrain, line)), houses }
 }
 
@@ -130,6 +131,79 @@ fn main_lake(terrain: Terrain, wall: Wall, blocked: [Cell], lakes: [Lake]) -> In
   }
 
   best
+}
+
+// If both dams were given the same lake, one of them takes the largest other that lies against its
+// wall. A pond that's under a tenth of the size doesn't count.
+fn share_out(surface: Surface, lakes: [Lake], edit dams: List<BuiltDam>) {
+  proved require are_among(dams, lakes)
+  claim are_among(dams, lakes)
+
+  if dams.size != 2 or dams[0].lake != dams[1].lake { return }
+  shared = dams[0].lake else return
+  by_size = List.filled_by(lakes.size, index => index).sorted_by(index => -lakes[index].bed.size)
+  for index in by_size {
+    if index == shared or lakes[index].bed.size * 10 < lakes[shared].bed.size { continue }
+    side = dams.find_where(dam => is_against(surface, lakes[index], dam.wall)) else continue
+    dams[side].lake = index
+    return
+  }
+}
+
+// A wall may have several lakes against it, and the tunnel shows which one the player means.
+fn follow_tunnel(surface: Surface, lakes: [Lake], edit dams: List<BuiltDam>, line: Line) {
+  proved require are_among(dams, lakes)
+  claim are_among(dams, lakes) and follows_tunnel(surface, lakes, dams, line)
+
+  if dams.size != 2 { return }
+  if dams[0].lake is some(a) and dams[1].lake is some(b) and links(line, lakes[a], lakes[b]) {
+    return
+  }
+
+  for a, first in lakes {
+    if not is_against(surface, first, dams[0].wall) { continue }
+    for b, second in lakes {
+      if links(line, first, second) and is_against(surface, second, dams[1].wall) {
+        dams[0].lake = a
+        dams[1].lake = b
+        return
+      }
+    }
+  }
+}
+
+// If the tunnel links a lake at one wall to a lake at the other, it links the dams' own lakes.
+spec fn follows_tunnel(surface: Surface, lakes: [Lake], dams: [BuiltDam], line: Line) -> Bool {
+  if dams.size != 2 { return true }
+  can_link = any a in lakes {
+    lies_against(surface, a, dams[0].wall)
+      and any b in lakes { lies_against(surface, b, dams[1].wall) and links(line, a, b) }
+  }
+
+  not can_link
+    or (dams[0].lake is some(a)
+      and dams[1].lake is some(b)
+      and 0 <= a < lakes.size
+      and 0 <= b < lakes.size
+      and links(line, lakes[a], lakes[b]))
+}
+
+spec fn are_among(dams: [BuiltDam], lakes: [Lake]) -> Bool {
+  every dam in dams {
+    if dam.lake is some(index) { 0 <= index < lakes.size }
+  }
+}
+
+// The line has an end in each of two lakes that stand at different levels.
+fn links(line: Line, a: Lake, b: Lake) -> Bool {
+  (from, to) = (line.from.cell(), line.to.cell())
+  a.level != b.level and ((a.covers(from) and b.covers(to)) or (a.covers(to) and b.covers(from)))
+}
+
+fn is_against(surface: Surface, lake: Lake, wall: Wall) -> Bool {
+  claim result == lies_against(surface, lake, wall)
+
+  wall.spots.any(spot => lake.bed.any(bed => surface.neighbors(spot.cell()).has(bed.cell)))
 }
 
 // A tunnel is a shaft down from the higher mouth, and then a level run to the lower one.
@@ -230,6 +304,17 @@ pub proof fn refuses_no_sound_design(works: Works, a: Lake, b: Lake) {
   require works.joins(a, b) and (a.level - b.level).abs() >= least_drop
   require works.buried().is_empty()
   claim works.verdict() is :ready(_) | :floods_houses
+
+  // The dams' own lakes meet these two at the tunnel's ends, so they stand at the same levels.
+  prove works.lake(:dam_a) is not none and works.lake(:dam_b) is not none
+
+  line = works.tunnel?.line else return
+  own_a = works.lake(:dam_a) else return
+  own_b = works.lake(:dam_b) else return
+  prove links(line, own_a, own_b)
+  proof share_levels(works.surface, works.lakes, line.from.cell())
+  proof share_levels(works.surface, works.lakes, line.to.cell())
+  prove (own_a.level - own_b.level).abs() >= least_drop and works.joins(own_a, own_b)
 }
 
 // Some of the lake is next to some of the wall.

@@ -80,6 +80,13 @@ test "a tunnel can use any lake behind a wall that crosses several streams" {
   }
 }
 
+test "two dams that hold the same lake are told so, even if one also traps a puddle" {
+  slanting = Dam { line: line(48, 66, 58, 76), height: 50 }
+  below = Dam { line: line(57, 64, 64, 64), height: 57 }
+  works = Works(Terrain(1), [], Design { dam_a: slanting, dam_b: below })
+  expect works.lakes.size == 2 and works.verdict() == :one_lake
+}
+
 test "no lake is overlooked, however the dams are drawn" (a: Dam, b: Dam, tunnel: Line) {
   set_time_limit(120s)
   houses = (a.line.spots() + b.line.spots()).flat_map(spot => [spot.moved(1, 0), spot.moved(0, -1)])

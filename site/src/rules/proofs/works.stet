@@ -23,3 +23,21 @@ proof fn is_found(terrain: Terrain, surface: Surface, lakes: [Lake], pool: Lake,
     }
   }
 }
+
+// Lakes that meet at a cell are one lake.
+proof fn share_levels(surface: Surface, lakes: [Lake], cell: Cell) {
+  require every lake in lakes { is_whole(surface, lake) }
+  claim every a in lakes {
+    every b in lakes {
+      if a.covers(cell) and b.covers(cell) { a.level == b.level }
+    }
+  }
+
+  prove every a in lakes {
+    every b in lakes {
+      if a.covers(cell) and b.covers(cell) { a.level == b.level }
+    }
+  } by {
+    is_unique(surface, a, b, cell)
+  }
+}
