@@ -107,6 +107,19 @@ test "a wall that's too tall leaks round its end, and trimming it loses no water
   expect not card(tab, :dam_a).contains("Trim")
 }
 
+test "wall that holds the other dam's lake isn't trimmed as wasted" {
+  set_time_limit(120s)
+  tab = open_game()
+  draw(tab, line(64, 21, 64, 1))
+  tab.click("Draw Dam B")
+  draw(tab, line(65, 27, 77, 11))
+  tab.type("Height of Dam A", "120")
+  tab.type("Height of Dam B", "97")
+  expect tab.texts(css(".tag.lake")) == ["Dam A · 639 m", "Dam B · 642 m"]
+  tab.click(css(".part-dam_a .link"))
+  expect tab.texts(css(".tag.lake")) == ["Dam A · 639 m", "Dam B · 642 m"]
+}
+
 test "Undo takes back a drag, a run of height changes or a Clear, each as one step" {
   set_time_limit(120s)
   tab = open_game()
