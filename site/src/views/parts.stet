@@ -2,7 +2,7 @@
 import /site/src/game
 import /site/src/rules/design { Dam, DamHeight, Part, lowest_dam, tallest_dam }
 import /site/src/rules/spill { spill_of }
-import /site/src/rules/wall { height_to_reach }
+import /site/src/rules/trim { trimmed_height }
 import /site/src/words
 
 pub view Parts() {
@@ -55,11 +55,10 @@ view DamFigures(part: Part, dam: Dam) {
     <span>"{dam.height} m tall, {words.distance(dam.line.meters())} long"</span>
   </div>
   if game.works.lake(part) is some(lake) and spill_of(game.works, part) is some(kind) {
-    needed = height_to_reach(game.valley.terrain, dam.line, lake.level)
     <p>
       "Holds {words.volume(lake.volume(game.works.surface))}. "
       <span class.leak={kind != :over_crest}>"Spills {words.spill(kind)}. "</span>
-      if needed < dam.height {
+      if trimmed_height(game.valley.terrain, game.works, part, dam) is some(needed) {
         <button class="link" on.click={game.set_height(part, needed)}>
           "Trim {dam.height - needed} m of wasted wall"
         </button>
