@@ -200,7 +200,7 @@ fn links(line: Line, a: Lake, b: Lake) -> Bool {
   a.level != b.level and ((a.covers(from) and b.covers(to)) or (a.covers(to) and b.covers(from)))
 }
 
-fn is_against(surface: Surface, lake: Lake, wall: Wall) -> Bool {
+pub fn is_against(surface: Surface, lake: Lake, wall: Wall) -> Bool {
   claim result == lies_against(surface, lake, wall)
 
   wall.spots.any(spot => lake.bed.any(bed => surface.neighbors(spot.cell()).has(bed.cell)))
@@ -318,7 +318,7 @@ pub proof fn refuses_no_sound_design(works: Works, a: Lake, b: Lake) {
 }
 
 // Some of the lake is next to some of the wall.
-spec fn lies_against(surface: Surface, lake: Lake, wall: Wall) -> Bool {
+pub spec fn lies_against(surface: Surface, lake: Lake, wall: Wall) -> Bool {
   any spot in wall.spots {
     any bed in lake.bed { surface.touches(spot.cell(), bed.cell) }
   }
