@@ -139,6 +139,17 @@ test "Undo takes back a drag, a run of height changes or a Clear, each as one st
   expect total(tab) == "$57M"
 }
 
+test "Undo goes back to a height that has won the day" {
+  set_time_limit(120s)
+  tab = open_game()
+  draw_scheme(tab)
+  tab.type("Height of Dam B", "37")
+  tab.type("Time of day", "1440")
+  tab.type("Height of Dam B", "20")
+  tab.click("Undo")
+  expect tab.value("Height of Dam B") == "37"
+}
+
 test "a chosen card's part is redrawn, and Undo in the middle of a drag ends that drag" {
   set_time_limit(120s)
   tab = open_game()
