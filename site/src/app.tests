@@ -150,6 +150,41 @@ test "Undo goes back to a height that has won the day" {
   expect tab.value("Height of Dam B") == "37"
 }
 
+type Interlude = run_day | set_clock | trim | other_slider | drag
+
+test "Undo and Redo stop at every design that was run, or changed other than by its slider" {
+  set_time_limit(240s)
+  tab = open_game()
+  tab.set_frame_rate(2)
+  draw_scheme(tab)
+  var stops: List<Text> = [total(tab)]
+  for index, interlude in Interlude.all {
+    for height in [70, 80 + index] { tab.type("Height of Dam B", "{height}") }
+
+    stops.push(total(tab))
+    match interlude {
+      :run_day => tab.click("Run the day")
+      :set_clock => tab.type("Time of day", "600")
+      :trim => tab.click(css(".part-dam_b .link"))
+      :other_slider => tab.type("Height of Dam A", "40")
+      :drag => draw(tab, line(70, 24, 70, 19))
+    }
+
+    if total(tab) != stops[stops.size - 1] { stops.push(total(tab)) }
+  }
+
+  expect stops.size == 9
+  for stop in stops.reversed()[1..] {
+    tab.click("Undo")
+    expect total(tab) == stop
+  }
+
+  for stop in stops[1..] {
+    tab.click("Redo")
+    expect total(tab) == stop
+  }
+}
+
 test "a chosen card's part is redrawn, and Undo in the middle of a drag ends that drag" {
   set_time_limit(120s)
   tab = open_game()
