@@ -84,6 +84,15 @@ pub fn set_height(part: Part, height: DamHeight) {
   select_needed()
 }
 
+// The next change of height begins a new step, so that Undo can come back to this design.
+pub fn finish_tuning() { @tuning = none }
+
+pub fn trim(part: Part, height: DamHeight) {
+  finish_tuning()
+  set_height(part, height)
+  finish_tuning()
+}
+
 pub fn step_back() {
   var earlier = copy @settled
   if @history.undo(edit earlier) { settle(earlier) }

@@ -39,6 +39,7 @@ pub fn toggle() {
 
 pub fn seek(time: Int) {
   if @outcome is none or game.drag is not none { return }
+  game.finish_tuning()
   @is_playing = false
   show(time)
 }

@@ -59,7 +59,7 @@ view DamFigures(part: Part, dam: Dam) {
       "Holds {words.volume(lake.volume(game.works.surface))}. "
       <span class.leak={kind != :over_crest}>"Spills {words.spill(kind)}. "</span>
       if trimmed_height(game.valley.terrain, game.works, part, dam) is some(needed) {
-        <button class="link" on.click={game.set_height(part, needed)}>
+        <button class="link" on.click={game.trim(part, needed)}>
           "Trim {dam.height - needed} m of wasted wall"
         </button>
       }
