@@ -131,3 +131,10 @@ test "the map shows a small lower lake pumped dry by dawn" {
   tab.type("Time of day", "360")
   expect not shows_water(tab, in_low_lake)
 }
+
+test "the chart's legend doesn't cover its hours on a small laptop" {
+  set_time_limit(120s)
+  tab = open_game()
+  tab.resize(1000, 700)
+  expect not tab.bounding_box(css(".legend")).overlaps(tab.bounding_box(css(".hours :last-child")))
+}

@@ -40,6 +40,7 @@ input:disabled { cursor: default }
 .hours {
   display: grid;
   grid-template-columns: repeat(4, 1fr);
+  justify-items: start;
   color: var(--muted-foreground);
   font-size: 12px;
   line-height: 20px;
