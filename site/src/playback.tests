@@ -132,9 +132,16 @@ test "the map shows a small lower lake pumped dry by dawn" {
   expect not shows_water(tab, in_low_lake)
 }
 
-test "the chart's legend doesn't cover its hours on a small laptop" {
+test "the chart's legend covers nothing, in a window of any size" {
   set_time_limit(120s)
   tab = open_game()
-  tab.resize(1000, 700)
-  expect not tab.bounding_box(css(".legend")).overlaps(tab.bounding_box(css(".hours :last-child")))
+  for (width, height) in [
+    (320, 568), (639, 800), (640, 800), (768, 1024), (999, 700), (1000, 700), (1280, 720),
+    (1366, 768), (1440, 900), (2560, 1440),
+  ] {
+    tab.resize(width, height)
+    legend = tab.bounding_box(css(".legend"))
+    others = tab.bounding_boxes(css(".hours span, .chart svg, .controls > *, #works"))
+    expect not others.any(other => other.overlaps(legend))
+  }
 }
