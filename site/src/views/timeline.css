@@ -1,4 +1,5 @@
 .timeline {
+  container-type: inline-size;
   display: grid;
   grid-template-columns: 170px minmax(0, 1fr);
   gap: 8px 16px;
@@ -49,9 +50,16 @@ input:disabled { cursor: default }
 .legend { position: absolute; right: 0; bottom: 2px; display: flex; gap: 1em; color: var(--lamp); font-size: 11px }
 .legend :first-child { color: var(--water) }
 
+/* There's no room for the legend beside the hours, so the chart gives up some of its height. */
+@container (width < 780px) {
+  .chart { margin-top: 10px }
+  svg { height: 66px }
+  .legend { inset: -18px auto auto 0 }
+}
+
 @media (width < 640px) {
   .timeline { grid-template-columns: minmax(0, 1fr) }
   .controls { grid-template-columns: 1fr 1fr; align-items: center }
   .chart { margin-top: 14px }
-  .legend { inset: -17px auto auto 0 }
+  svg { height: 76px }
 }
