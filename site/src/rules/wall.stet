@@ -1,7 +1,7 @@
 // A dam as it stands on the ground, and its price.
 import ./design { Dam, DamHeight, Line, lowest_dam, tallest_dam }
 import ./grid { Spot }
-import ./surface { Height, Surface, meter }
+import ./surface { Cell, Height, Surface, meter }
 import ./terrain { Terrain }
 
 // Prices are whole millions of dollars, rounded up.
@@ -27,7 +27,16 @@ fn dollars_per_meter(height: Height) -> Int {
   dollars_per_cubic_meter * height * (100 * meter + 4 * height) / (10 * meter * meter)
 }
 
+pub spec fn Wall.stands_on(self, cell: Cell) -> Bool {
+  any spot in @spots { spot.cell() == cell }
+}
+
 pub fn Wall.raise(self, edit surface: Surface) {
+  claim surface.columns == old surface.columns and surface.heights.size == old surface.heights.size
+  claim every cell, before in old surface.heights {
+    surface.heights[cell] == if @stands_on(cell) { max(before, @crest) } else { before }
+  }
+
   for spot in @spots {
     surface.heights[spot.cell()] = max(surface.heights[spot.cell()], @crest)
   }

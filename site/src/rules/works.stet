@@ -7,7 +7,7 @@ import ./lake {
   is_same_lake, is_unique, is_whole, pour,
 }
 import ./reservoir { Reservoir }
-import ./surface { Cell, Surface, meter }
+import ./surface { Cell, Height, Surface, meter }
 import ./terrain { Terrain }
 import ./wall { Millions, Wall }
 
@@ -51,7 +51,15 @@ pub type Works {
   claim if @tunnel is some(tunnel) { follows_tunnel(@surface, @lakes, @dams, tunnel.line) }
 
 pub fn Works.new(terrain: Terrain, houses: [Spot], design: Design) -> Works {
-  claim result.houses == houses
+  claim result.houses == houses and result.tunnel?.line == design.tunnel
+
+  // The lakes are filled on the valley's own ground, with each wall on it and nothing else.
+  claim every cell, ground in terrain.ground.heights {
+    is_top(result.surface, result.dams.map(dam => dam.wall), cell, ground)
+  }
+
+  claim result.dams.map(dam => dam.wall)
+    == dam_parts.filter_map(part => Wall(terrain, try design.dam(part)))
 
   walls = dam_parts.filter_map(part => (part, Wall(terrain, try design.dam(part))))
   var surface = terrain.ground
@@ -76,6 +84,14 @@ pub fn Works.new(terrain: Terrain, houses: [Spot], design: Design) -> Works {
   share_out(surface, lakes, edit dams)
   if design.tunnel is some(line) { follow_tunnel(surface, lakes, edit dams, line) }
   Works { surface, dams, lakes, tunnel: design.tunnel.map(line => bore(terrain, line)), houses }
+}
+
+// The surface at a cell is the highest of its ground and the crests of the walls that stand on it.
+spec fn is_top(surface: Surface, walls: [Wall], cell: Cell, ground: Height) -> Bool {
+  top = surface.heights.get(cell) else return false
+  top >= ground
+    and (every wall in walls { not wall.stands_on(cell) or top >= wall.crest })
+    and (top == ground or any wall in walls { wall.stands_on(cell) and top == wall.crest })
 }
 
 fn is_under(lakes: [Lake], cell: Cell) -> Bool { lakes.any(lake => lake.covers(cell)) }
@@ -265,6 +281,13 @@ pub fn Works.verdict(self) -> Verdict {
   claim if result is :ready(Scheme { upper, lower, .. }) {
     every house in @houses {
       not upper.lake.covers(house.cell()) and not lower.lake.covers(house.cell())
+    }
+  }
+
+  // Nor with one under a wall, which would lift it out of the water's reach.
+  claim if result is :ready(_) {
+    every dam in @dams {
+      every house in @houses { not dam.wall.spots.has(house) }
     }
   }
 
