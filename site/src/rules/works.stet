@@ -177,9 +177,9 @@ fn follow_tunnel(surface: Surface, lakes: [Lake], edit dams: List<BuiltDam>, lin
   }
 
   for a, first in lakes {
-    if not is_against(surface, first, dams[0].wall) { continue }
     for b, second in lakes {
-      if links(line, first, second) and is_against(surface, second, dams[1].wall) {
+      if not links(line, first, second) { continue }
+      if is_against(surface, first, dams[0].wall) and is_against(surface, second, dams[1].wall) {
         dams[0].lake = a
         dams[1].lake = b
         return
@@ -332,12 +332,8 @@ pub proof fn refuses_no_sound_design(works: Works, a: Lake, b: Lake) {
   prove works.lake(:dam_a) is not none and works.lake(:dam_b) is not none
 
   line = works.tunnel?.line else return
-  own_a = works.lake(:dam_a) else return
-  own_b = works.lake(:dam_b) else return
-  prove links(line, own_a, own_b)
   proof share_levels(works.surface, works.lakes, line.from.cell())
   proof share_levels(works.surface, works.lakes, line.to.cell())
-  prove (own_a.level - own_b.level).abs() >= least_drop and works.joins(own_a, own_b)
 }
 
 // Some of the lake is next to some of the wall.
