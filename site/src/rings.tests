@@ -54,6 +54,20 @@ test "a lake and its pond are ringed as the dam is drawn, at any size, until it'
   expect lake_rings(tab).is_empty() and pond_rings(tab).is_empty()
 }
 
+// None of these has a z-index, so the later ones lie on top.
+test "the rings come after the canvases and every label, so that none of those can hide one" {
+  set_time_limit(120s)
+  tab = open_game()
+  draw(tab, line(46, 33, 50, 56))
+  tab.press_in(map, "left")
+  for kind in [".place", ".hint", ".lake", ".outlet", ".sight", ".pulse"] {
+    expect tab.count(css(".labels {kind}")) > 0
+  }
+
+  expect tab.count(css(".pin:has(.ring)")) == 2 and tab.count(css(".labels ~ *")) == 0
+  expect tab.count(css(".pin:has(.ring) ~ :not(.pin:has(.ring))")) == 0
+}
+
 test "an outlet on any edge of the map has its ring, and the page still fits" {
   set_time_limit(120s)
   tab = open_in(each(windows))
