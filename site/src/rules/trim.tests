@@ -36,3 +36,31 @@ test "a trim lowers neither dam's lake, nor any that's larger than its own" (see
     }
   }
 }
+
+test "a design that can run still can after a trim" (seed: u32) {
+  set_time_limit(120s)
+  trim_running_designs(seed)
+}
+
+test "a wall that only meets its lake high on the shore isn't trimmed away from it" {
+  trim_running_designs(198064827)
+}
+
+fn trim_running_designs(seed: u32) {
+  terrain = Terrain(seed)
+  var rng = random.new(seed)
+  for _ in 0..20 {
+    center = Spot { x: rng.below(columns), y: rng.below(rows) }
+    dams = Design { dam_a: dam_near(edit rng, center), dam_b: dam_near(edit rng, center) }
+    mouths = Works(terrain, [], dams).lakes.map(lake => Spot.of_cell(lake.bed[0].cell))
+    [from, to] = rng.sample(mouths, min(mouths.size, 2)) else continue
+    design = Design { ..dams, tunnel: Line { from, to } }
+    before = Works(terrain, [], design)
+    if before.verdict() is not :ready(_) { continue }
+    for part in dam_parts {
+      dam = design.dam(part) else panic("both dams were drawn")
+      height = trimmed_height(terrain, before, part, dam) else continue
+      expect Works(terrain, [], design.with_dam(part, Dam { ..dam, height })).verdict() is :ready(_)
+    }
+  }
+}
