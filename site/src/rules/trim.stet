@@ -1,7 +1,7 @@
 // Finds the top of a wall that's paid for and does nothing.
 import ./design { Dam, DamHeight, Part }
 import ./terrain { Terrain }
-import ./wall { height_to_reach }
+import ./wall { Wall, height_to_reach }
 import ./works { Works, is_against }
 
 // A lower height that would do as well for this dam, if there is one. The wall still has to hold
@@ -18,5 +18,9 @@ pub fn trimmed_height(terrain: Terrain, works: Works, part: Part, dam: Dam) -> D
   }
 
   needed = height_to_reach(terrain, dam.line, level)
-  if needed < dam.height { needed } else { none }
+  if needed >= dam.height { return none }
+
+  // A lower wall is shorter too, and may no longer reach a lake that it only met on the shore.
+  trimmed = Wall(terrain, Dam { ..dam, height: needed })
+  if is_against(works.surface, own, trimmed) { needed } else { none }
 }
