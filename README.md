@@ -10,6 +10,20 @@ It's written in Stet, whose pages are experimental, and it has only been tried i
     stet prove
     slow/atlas.sh       # checks all 999 valleys as JavaScript, in a minute or two
 
+## Questions for the owner
+
+1. **Should energy be conserved, as water is?** A minute's water is priced by the drop at the start
+   of that minute. That's worth under 0.05% to the surveyor's designs, but small lakes that fill in
+   a minute or two can give back four times what the pumps paid. None of those that were tried lit
+   the town for two hours. Pricing by the drop at the minute's end would stop it, and would take
+   10 MW off the demand in seven valleys.
+2. **Should a save record its ground?** It doesn't, so changing a valley on purpose means setting
+   every player's saves aside. With a checksum, only the changed valleys would start afresh.
+3. **Should the best design be kept?** Only its price is, beside the latest design. A winner that's
+   been redrawn or cleared is gone once the player reloads or leaves the valley.
+4. **Must each dam hold up its own lake?** It only has to touch it, so one long wall can hold both
+   lakes while the other is a token. Forbidding that would refuse some saved designs.
+
 ## How to play
 
 1. Drag across a stream, from hillside to hillside, and a lake fills behind the dam. An orange ring
@@ -20,14 +34,16 @@ It's written in Stet, whose pages are experimental, and it has only been tried i
 
 There's a star for lasting the day, another for meeting the budget, and a third for doing it more
 cheaply than the surveyor, whose dam sites Hints will show. There are 999 valleys, and `?valley=12`
-links to one. The browser remembers each one's design and best price. On the map, the arrow keys,
-Shift, Enter and Escape do what the pointer does.
+links to one. The browser remembers each one's design and best price. Tabs on one valley share its
+design, and a change in one clears Undo in the others. On the map, the arrow keys, Shift, Enter and
+Escape do what the pointer does.
 
 ## The rules, and what's proved
 
 The proofs are about the code in site/src/rules/, for calls that return. That it always returns,
-without a panic, is only tested. They start from the ground with the walls on it, and putting the
-walls there is only tested.
+without a panic, is only tested. It's proved that the lakes are filled on the valley's ground, with
+each dam's wall on it and nothing else. Working out a wall's cells and crest from its line and height
+is only tested.
 
 **A lake never stands above its lowest outlet, and that outlet is always marked.**
 - Proved: a full lake is in one piece, and exactly as high as an outlet on its shore. Water can run
@@ -35,7 +51,8 @@ walls there is only tested.
   rises above that level during a day.
 - Only tested: that the page draws the ring on that outlet, and the water where the rules put it.
   The rings are measured on lakes and ponds, on all four edges and through a running day, at a
-  desktop's size and a phone's. No test sees a ring's color, or whether something lies over it.
+  desktop's size and a phone's. They come after every label, so they're drawn on top. No test sees
+  a ring's color, or a style that would lift something over it.
 
 **Water moved between the lakes is conserved in whole units,** which are cubic meters.
 - Proved: at every minute the two lakes hold the same total, and neither has more than its capacity.
@@ -47,7 +64,8 @@ walls there is only tested.
   that the wind pays for and no more, unless they run out of water or room. After dawn none goes up.
 - Proved: each lit minute lets fall the fewest units that pay for it. The lights only go out when
   there's too little water or drop for another minute, and then nothing moves.
-- Proved: over the same drop, water gives back no more megawatts than lifted it.
+- Proved: over the same drop, water gives back no more megawatts than lifted it. That isn't so over
+  a whole day, since the drop changes (question 1).
 - Only tested: the figures that those sums use, which are a cell's area, a unit's energy, the drop,
   the losses, the wind and the town's demand.
 
@@ -57,18 +75,19 @@ walls there is only tested.
   found, including side ponds that a wall traps.
 - Proved: a day runs on two of those lakes, with the same cells and levels. They share no cell, cover
   no house, are at least 10 m apart in height, and have an end of the tunnel each.
-- Proved: if the two dams' lakes are like that, and no house is flooded or built over, the design can
-  run.
-- Only tested: which of the lakes behind a wall counts as that dam's own.
+- Proved: no day runs with a wall on a house.
+- Proved: a design can run if its tunnel joins any lake against one wall to any lake against the
+  other, they're at least 10 m apart in height, and no house is flooded or built over.
+- Only tested: which lake counts as a dam's own until a tunnel joins two like that.
 
 **A valley never changes,** since a saved design and its best price would then mean nothing.
 - Only tested: site/src/rules/atlas.csv pins the ground, houses and targets of all 999, and the
   surveyor's design wins in each. atlas.tests says what to do if one has to change. A save doesn't
   record which ground it was made on.
 
-The look of the terrain, the prices, the stars, the saving and everything on the screen are only
-tested. A valley is kept only if the surveyor finds a design that works there, which is checked each
-time one is made.
+The look of the terrain, the prices, the stars, trimming, saving and everything on the screen are
+only tested. A valley is kept only if the surveyor finds a design that works there, which is checked
+each time one is made.
 
 ## What the brief left open
 
@@ -78,8 +97,11 @@ time one is made.
   of wall, and it can't run through a house. A tunnel costs $40,000 a meter, along and down.
 - Each way, the machines lose 10% of the energy, and the tunnel 1% for each kilometer. The turbines
   need a drop of 10 m. Once the lights are out they stay out.
-- A minute's water is priced by the drop at the start of that minute. That slightly favors the player,
-  and most of all with lakes that fill in a few minutes, so energy isn't conserved exactly.
+- If several lakes lie against a wall, the tunnel chooses which is the dam's own. Until then it goes
+  by the size of the lake and of its stream.
+- Trimming a wall lowers neither dam's lake, nor any that's larger than its own, and never stops a
+  design from running. It may drain a smaller pond.
+- A run of changes to one slider is one step for Undo, and running the day or trimming ends it.
 - A house that's exactly at the waterline is dry. Going over budget costs stars, but is allowed.
 
 ## The code
