@@ -10,20 +10,6 @@ It's written in Stet, whose pages are experimental, and it has only been tried i
     stet prove
     slow/atlas.sh       # checks all 999 valleys as JavaScript, in a minute or two
 
-## Questions for the owner
-
-1. **Should energy be conserved, as water is?** A minute's water is priced by the drop at the start
-   of that minute. That's worth under 0.05% to the surveyor's designs, but small lakes that fill in
-   a minute or two can give back four times what the pumps paid. None of those that were tried lit
-   the town for two hours. Pricing by the drop at the minute's end would stop it, and would take
-   10 MW off the demand in seven valleys.
-2. **Should a save record its ground?** It doesn't, so changing a valley on purpose means setting
-   every player's saves aside. With a checksum, only the changed valleys would start afresh.
-3. **Should the best design be kept?** Only its price is, beside the latest design. A winner that's
-   been redrawn or cleared is gone once the player reloads or leaves the valley.
-4. **Must each dam hold up its own lake?** It only has to touch it, so one long wall can hold both
-   lakes while the other is a token. Forbidding that would refuse some saved designs.
-
 ## How to play
 
 1. Drag across a stream, from hillside to hillside, and a lake fills behind the dam. An orange ring
@@ -64,8 +50,11 @@ is only tested.
   that the wind pays for and no more, unless they run out of water or room. After dawn none goes up.
 - Proved: each lit minute lets fall the fewest units that pay for it. The lights only go out when
   there's too little water or drop for another minute, and then nothing moves.
-- Proved: over the same drop, water gives back no more megawatts than lifted it. That isn't so over
-  a whole day, since the drop changes (question 1).
+- Proved: over the same drop, water gives back no more megawatts than lifted it.
+- A limit: only water has to be conserved, and energy isn't over a whole day. A minute's water is
+  priced by the drop at the start of that minute. That's worth under 0.05% to the surveyor's designs,
+  but small lakes that fill in a minute or two can give back four times what the pumps paid. None of
+  those that were tried lit the town for two hours.
 - Only tested: the figures that those sums use, which are a cell's area, a unit's energy, the drop,
   the losses, the wind and the town's demand.
 
@@ -80,10 +69,10 @@ is only tested.
   other, they're at least 10 m apart in height, and no house is flooded or built over.
 - Only tested: which lake counts as a dam's own until a tunnel joins two like that.
 
-**A valley never changes,** since a saved design and its best price would then mean nothing.
+**A valley never changes,** and nor does a design's price or its day. So a save needn't record which
+ground it was made on.
 - Only tested: site/src/rules/atlas.csv pins the ground, houses and targets of all 999, and the
-  surveyor's design wins in each. atlas.tests says what to do if one has to change. A save doesn't
-  record which ground it was made on.
+  surveyor's design wins in each.
 
 The look of the terrain, the prices, the stars, trimming, saving and everything on the screen are
 only tested. A valley is kept only if the surveyor finds a design that works there, which is checked
@@ -97,6 +86,7 @@ each time one is made.
   of wall, and it can't run through a house. A tunnel costs $40,000 a meter, along and down.
 - Each way, the machines lose 10% of the energy, and the tunnel 1% for each kilometer. The turbines
   need a drop of 10 m. Once the lights are out they stay out.
+- A dam only has to touch its lake, so one long wall can hold both lakes while the other is a token.
 - If several lakes lie against a wall, the tunnel chooses which is the dam's own. Until then it goes
   by the size of the lake and of its stream.
 - Trimming a wall lowers neither dam's lake, nor any that's larger than its own, and never stops a
