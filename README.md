@@ -20,9 +20,10 @@ It's written in Stet, whose pages are experimental, and it has only been tried i
 
 There's a star for lasting the day, another for meeting the budget, and a third for doing it more
 cheaply than the surveyor, whose dam sites Hints will show. There are 999 valleys, and `?valley=12`
-links to one. The browser remembers each one's design and best price. Tabs on one valley share its
-design, and a change in one clears Undo in the others. On the map, the arrow keys, Shift, Enter and
-Escape do what the pointer does.
+links to one. The browser remembers each one's design, its best price and the design that set it.
+"Bring back best" appears beside that price when the map has a different design, and is a change like
+any other. Tabs on one valley share its design, and a change in one clears Undo in the others. On the
+map, the arrow keys, Shift, Enter and Escape do what the pointer does.
 
 ## The rules, and what's proved
 
@@ -68,6 +69,20 @@ is only tested.
 - Proved: a design can run if its tunnel joins any lake against one wall to any lake against the
   other, they're at least 10 m apart in height, and no house is flooded or built over.
 - Only tested: which lake counts as a dam's own until a tunnel joins two like that.
+
+**A kept design lights its valley all day, at exactly the "Best so far" price, and only a cheaper win
+replaces it.** A win counts once its day has been run to midnight. An older save may have a price and
+no design, which the next win at that price or less supplies.
+- Proved: a design counts as a win exactly when its day is lit until midnight, and at its own price.
+  That's checked on every call, by running the day again.
+- Proved: a win's design and price are kept together or not at all, and it's only passed over for a
+  lower price, or for a design that's kept at the same one. No change to a valley's record raises its
+  best price, or replaces its kept design without lowering that price.
+- Only tested: that the page files each win under its own valley, that the record outlasts reloads,
+  other valleys and other tabs, and the button.
+- Limits: a design that's read from a save isn't run again, so one that was edited by hand is
+  trusted. A tab that's still running a release from before designs were kept drops them when it
+  saves, and leaves their prices.
 
 **A valley never changes,** and nor does a design's price or its day. So a save needn't record which
 ground it was made on.

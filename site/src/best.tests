@@ -1,6 +1,8 @@
 // Each valley keeps the design that set its best price.
+import random
 import test_tabs { BrowserTab, css, wait }
-import ./player { advice, draw_scheme, open_game, total }
+import ./player { advice, draw, draw_scheme, open_game, total }
+import ./rules/gorge { line }
 
 with test_tabs
 
@@ -55,14 +57,15 @@ fn shows(tab: BrowserTab, plan: Plan) -> Bool {
   heights(tab) == ("{plan.dam_a}", "{plan.dam_b}") and total(tab) == "${plan.cost}M"
 }
 
-test "whatever a player does between days, the first of the cheapest winners can be had back" (
-  rounds: [(Plan, Detour); 5],
-) {
+// A game takes several seconds in Chromium, so this draws a few from fixed seeds.
+test "whatever a player does between days, the first of the cheapest winners can be had back" {
   set_time_limit(240s)
+  var rng = random.new(each(1, 2, 3, 4, 5, 6))
   tabs = [open_game("/?valley=1"), open_game("/?valley=1")]
   var turn = 0, finished = List<Plan>()
   draw_scheme(tabs[turn])
-  for (plan, detour) in rounds {
+  for _ in 0..6 {
+    (plan, detour) = (Plan.all[rng.below(Plan.all.size)], Detour.all[rng.below(Detour.all.size)])
     tab = tabs[turn]
     set_heights(tab, plan.dam_a, plan.dam_b)
     tab.type("Time of day", if detour == :stop_short { "1439" } else { "1440" })
@@ -96,4 +99,116 @@ test "whatever a player does between days, the first of the cheapest winners can
       draw_scheme(tab)
     }
   }
+}
+
+test "only a cheaper win that's been run to midnight replaces the best, in its own valley" {
+  set_time_limit(120s)
+  tab = open_game()
+  win_at_168(tab)
+  for plan in [Plan.dear, Plan.too_low, Plan.just_as_cheap] {
+    set_heights(tab, plan.dam_a, plan.dam_b)
+    finish(tab)
+    expect shows(tab, plan) and advice(tab).starts_with("★") == plan.wins
+  }
+
+  tab.click(bring_back)
+  expect shows(tab, :cheap)
+
+  tab.type("Height of Dam B", "35")
+  expect total(tab) == "$166M" and tab.is_visible("Forecast: lit all day")
+  expect tab.is_visible("Best so far: $168M")
+  finish(tab)
+  expect tab.is_visible("Best so far: $166M")
+  tab.type("Height of Dam B", "57")
+  tab.click("Next valley")
+  wait(1s)
+  expect tab.address().ends_with("?valley=2") and not tab.is_visible(bring_back)
+  tab.click("Previous valley")
+  wait(1s)
+  tab.click(bring_back)
+  expect shows(tab, :cheapest)
+}
+
+test "one tab's winner can be brought back in another, and both then show it" {
+  set_time_limit(120s)
+  (first, second) = (open_game(), open_game())
+  win_at_168(first)
+  first.click("Clear")
+  second.click(bring_back)
+  expect shows(first, :cheap) and shows(second, :cheap)
+  expect first.is_disabled("Undo") and second.is_enabled("Undo")
+}
+
+test "a dearer win in a tab that never heard of the best doesn't replace it" {
+  set_time_limit(120s)
+  tab = open_game()
+  win_at_168(tab)
+  with_winner = tab.stored(:local, "two-lakes")
+  tab.store(:local, "two-lakes", none)
+  draw_scheme(tab)
+  tab.store(:local, "two-lakes", with_winner, is_heard: false)
+  finish(tab)
+  tab.click("Clear")
+  tab.reload()
+  tab.click(bring_back)
+  expect shows(tab, :cheap) and tab.is_visible("Best so far: $168M")
+}
+
+test "a day that's played out keeps its design, and bringing that back stops another day" {
+  set_time_limit(120s)
+  tab = open_game()
+  tab.set_frame_rate(2)
+  draw_scheme(tab)
+  tab.click("Run the day")
+  wait(20s)
+
+  // Only the tunnel differs.
+  draw(tab, line(70, 24, 70, 21))
+  tab.click("Run the day")
+  wait(1s)
+  expect advice(tab) == "Pumping uphill" and total(tab) != "$202M"
+  tab.click(bring_back)
+  wait(1s)
+  expect advice(tab) == "Ready to run" and shows(tab, :dear)
+}
+
+test "the button moves no slider, and is a step of its own between changes to one" {
+  set_time_limit(120s)
+  tab = open_game()
+  win_at_168(tab)
+  slider = tab.bounding_box("Height of Dam B")
+  tab.type("Height of Dam B", "40")
+  expect tab.is_visible(bring_back) and tab.bounding_box("Height of Dam B") == slider
+  tab.press_in(bring_back, "enter")
+  tab.press("ctrl+z")
+  expect heights(tab) == ("51", "40")
+  tab.click(bring_back)
+  tab.type("Height of Dam B", "45")
+  for height in ["37", "40"] {
+    tab.click("Undo")
+    expect heights(tab) == ("51", height)
+  }
+}
+
+// A save from before designs were kept, with the scheme on the map and a lower best price.
+const price_only_save = `{"last_opened":1,"attempts":[[1,{"design":{`
+  + `"dam_a":{"line":{"from":{"x":67,"y":25},"to":{"x":71,"y":29}},"height":51},`
+  + `"dam_b":{"line":{"from":{"x":57,"y":64},"to":{"x":64,"y":64}},"height":57},`
+  + `"tunnel":{"from":{"x":70,"y":24},"to":{"x":60,"y":68}}},"best_cost":168}]]}`
+
+test "an old save's price has no button until a win at that price supplies the design" {
+  set_time_limit(120s)
+  tab = open_game()
+  tab.store(:local, "two-lakes", price_only_save)
+  tab.reload()
+  expect tab.count(css(".met")) == 3 and shows(tab, :dear)
+  expect tab.is_visible("Best so far: $168M") and not tab.is_visible(bring_back)
+  finish(tab)
+  expect tab.is_visible("Best so far: $168M") and not tab.is_visible(bring_back)
+  tab.type("Height of Dam B", "37")
+  expect not tab.is_visible(bring_back)
+  finish(tab)
+  tab.click("Clear")
+  tab.click(bring_back)
+  expect shows(tab, :cheap)
 }

@@ -26,6 +26,7 @@ var tuning: Part? = none
 pub live draft = @drag?.applied(@valley.terrain, @settled) else @settled
 pub live works = @valley.build(@draft)
 pub live verdict = @works.verdict()
+pub live can_bring_back = progress.best_design(@valley.number) is some(best) and best != @draft
 
 fn number_in_address() -> Number? { Number.of(try router.query("valley")?.to_int()) }
 
@@ -108,6 +109,10 @@ pub fn step_forward() {
 pub fn clear() {
   change_to(Design {})
   select_needed()
+}
+
+pub fn bring_back_best() {
+  if progress.best_design(@valley.number) is some(best) { change_to(best) }
 }
 
 fn change_to(changed: Design) {

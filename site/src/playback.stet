@@ -2,6 +2,7 @@
 import ./game
 import ./paint/instant { Instant }
 import ./progress
+import ./rules/attempt { Win }
 import ./rules/day { Day, midnight }
 import ./rules/design { Part }
 import ./rules/surface { Height }
@@ -56,9 +57,7 @@ fn show(time: Int) {
   if time < midnight { return }
   @is_playing = false
   @has_forecast = true
-  if @outcome is some(run) and run.is_won() {
-    progress.save_win(game.valley.number, game.works.cost())
-  }
+  if Win.of(game.valley, game.draft) is some(win) { progress.save_win(win) }
 }
 
 task play {

@@ -2,12 +2,10 @@
 import json { Json }
 import storage
 import ./game
+import ./rules/attempt { Attempt, Win }
 import ./rules/design { Design }
 import ./rules/valley { Number }
 import ./rules/wall { Millions }
-
-data Attempt { design: Design = Design {}, best_cost: Millions? = none }
-Attempt is Json
 
 data Progress { last_opened: Number = 1, attempts: Map<Int, Attempt> = Map() }
 Progress is Json
@@ -31,16 +29,16 @@ pub fn design_for(number: Number) -> Design {
 // The price of the cheapest design that has lit this valley all day.
 pub fn best_cost(number: Number) -> Millions? { @saved.value.attempts.get(number)?.best_cost }
 
+// The design that set that price, unless an older save has only the price.
+pub fn best_design(number: Number) -> Design? { @saved.value.attempts.get(number)?.best_design }
+
 pub fn save_design(number: Number, drawn: Design) {
   @saved.change(it => {
     it.last_opened = number
-    it.attempts.get_or_insert(number, Attempt {}).design = drawn
+    it.attempts.get_or_insert(number, Attempt()).redraw(drawn)
   })
 }
 
-pub fn save_win(number: Number, cost: Millions) {
-  @saved.change(it => {
-    edit attempt = it.attempts.get_or_insert(number, Attempt {})
-    attempt.best_cost = min(cost, attempt.best_cost else cost)
-  })
+pub fn save_win(win: Win) {
+  @saved.change(it => it.attempts.get_or_insert(win.number, Attempt()).record(win))
 }

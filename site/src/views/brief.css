@@ -20,7 +20,10 @@ ul { margin: 0; padding: 0; font-size: 13.5px; list-style: none }
 li { display: flex; gap: 8px; align-items: center; margin: 0 }
 li span { font-size: 17px; line-height: 1.25 }
 .met { color: var(--lamp) }
-small { margin-left: 6px; color: var(--muted-foreground) }
+
+/* Its height is fixed, or the button would move a slider from under the pointer as it appears. */
+.best { display: flex; justify-content: space-between; align-items: center; height: 28px }
+small { color: var(--muted-foreground) }
 
 /* On a narrow screen the sliders come first, to be near the map. */
 @media (width < 1000px) {

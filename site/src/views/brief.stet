@@ -23,12 +23,18 @@ pub view Brief() {
       </Goal>
     </ul>
     <div class="total" class.over={@cost > @budget}>
-      <span>
-        "Your design " if @best is some(best) { <small>"Best so far: {words.money(best)}"</small> }
-      </span>
+      <span>"Your design"</span>
       <strong>{words.money(@cost)}</strong>
       <progress aria-label="Budget spent" max={@budget} value={min(@cost, @budget)}></progress>
     </div>
+    if @best is some(best) {
+      <div class="best">
+        <small>"Best so far: {words.money(best)}"</small>
+        if game.can_bring_back {
+          <button class="small" on.click={game.bring_back_best()}>"Bring back best"</button>
+        }
+      </div>
+    }
   </section>
 }
 

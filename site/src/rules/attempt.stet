@@ -1,0 +1,66 @@
+// What's kept of a player's work on one valley: the latest design, and the best.
+import json { Json }
+import ./design { Design }
+import ./valley { Number, Valley }
+import ./wall { Millions }
+
+// A design that lights a valley all day, and its price. Only `Win.of` makes one.
+pub check Win { pub number: Number, pub design: Design, pub cost: Millions }
+
+pub fn Win.of(valley: Valley, design: Design) -> Win? {
+  claim (result is not none)
+    == (valley.build(design).verdict() is :ready(scheme)
+      and scheme.plant.run(valley.benchmark.peak).lights_out == 24 * 60)
+
+  claim if result is some(win) {
+    win.number == valley.number and win.design == design and win.cost == valley.build(design).cost()
+  }
+
+  works = valley.build(design)
+  :ready(scheme) = works.verdict() else return none
+  if not scheme.plant.run(valley.benchmark.peak).is_won() { return none }
+  Win { number: valley.number, design, cost: works.cost() }
+}
+
+// An older save may have a best price without its design.
+pub type Attempt {
+  pub readonly design: Design = Design {},
+  pub readonly best_cost: Millions? = none,
+  pub readonly best_design: Design? = none,
+}
+  claim every method { loses_no_winner(old self, self) }
+
+pub Attempt is Json
+
+// The best price never rises, and the design that has it only gives way to a cheaper one.
+spec fn loses_no_winner(before: Attempt, after: Attempt) -> Bool {
+  was = before.best_cost else return true
+  now = after.best_cost else return false
+  if now < was { return after.best_design is not none }
+  now == was and (before.best_design is none or after.best_design == before.best_design)
+}
+
+pub fn Attempt.new() -> Attempt { Attempt {} }
+
+pub fn Attempt.redraw(edit self, design: Design) {
+  claim identical(self, Attempt { ..old self, design })
+
+  @design = design
+}
+
+pub fn Attempt.record(edit self, win: Win) {
+  // The price and the design are kept together, or neither is.
+  claim identical(self, old self)
+    or identical(self, Attempt { ..old self, best_cost: win.cost, best_design: win.design })
+
+  // A win is only passed over for a lower price, or for a design that's kept at the same one.
+  claim @best_cost is some(best)
+    and (best < win.cost or (best == win.cost and @best_design is not none))
+
+  if @best_cost is some(best) {
+    if best < win.cost or (best == win.cost and @best_design is not none) { return }
+  }
+
+  @best_cost = win.cost
+  @best_design = win.design
+}
