@@ -7,6 +7,7 @@ It's written in Stet, whose pages are experimental, and it has only been tried i
 
     stet run --watch    # serves it at http://127.0.0.1:8080
     stet test           # needs Node 22.15 or later, and Chromium
+    stet test --scripts # also looks for the rings in screenshots, and needs Python 3
     stet prove
     slow/atlas.sh       # checks all 999 valleys as JavaScript, in a minute or two
 
@@ -38,8 +39,9 @@ is only tested.
   rises above that level during a day.
 - Only tested: that the page draws the ring on that outlet, and the water where the rules put it.
   The rings are measured on lakes and ponds, on all four edges and through a running day, at a
-  desktop's size and a phone's. They come after every label, so they're drawn on top. No test sees
-  a ring's color, or a style that would lift something over it.
+  desktop's size and a phone's. They come after every label, so they're drawn on top.
+- Only tested: that a player can see every ring. In screenshots at both sizes, each has to be orange
+  with a white rim all the way round: during a drag, on all four edges, by night and by day.
 
 **Water moved between the lakes is conserved in whole units,** which are cubic meters.
 - Proved: at every minute the two lakes hold the same total, and neither has more than its capacity.

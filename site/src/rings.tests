@@ -6,10 +6,18 @@ import ./rules/grid { columns, rows }
 
 with test_tabs
 
-const windows = [(1440, 900), (390, 800)]
+pub const windows = [(1440, 900), (390, 800)]
 
 // With high_dam and deep_tunnel, this makes a design that can run, and traps a pond.
-const slanting_dam = line(52, 70, 64, 66)
+pub const slanting_dam = line(52, 70, 64, 66)
+
+// A dam that spills at each edge of the map, and its outlet.
+pub const dams_at_edges = [
+  (line(14, 46, 0, 56), (0, 56)),
+  (line(139, 53, 143, 73), (143, 75)),
+  (line(90, 0, 65, 21), (58, 0)),
+  (line(73, 88, 102, 81), (85, 95)),
+]
 
 fn open_in(window: (Int, Int)) -> BrowserTab {
   tab = open_game()
@@ -34,9 +42,9 @@ fn ringed(tab: BrowserTab, rings: Str) -> List<(Int, Int)> {
   cells.sorted()
 }
 
-fn lake_rings(tab: BrowserTab) -> List<(Int, Int)> { ringed(tab, css(".pin .ring:not(.pond)")) }
+pub fn lake_rings(tab: BrowserTab) -> List<(Int, Int)> { ringed(tab, css(".pin .ring:not(.pond)")) }
 
-fn pond_rings(tab: BrowserTab) -> List<(Int, Int)> { ringed(tab, css(".pin .ring.pond")) }
+pub fn pond_rings(tab: BrowserTab) -> List<(Int, Int)> { ringed(tab, css(".pin .ring.pond")) }
 
 test "a lake and its pond are ringed as the dam is drawn, at any size, until it's taken back" {
   set_time_limit(120s)
@@ -71,12 +79,7 @@ test "the rings come after the canvases and every label, so that none of those c
 test "an outlet on any edge of the map has its ring, and the page still fits" {
   set_time_limit(120s)
   tab = open_in(each(windows))
-  for (dam, outlet) in [
-    (line(14, 46, 0, 56), (0, 56)),
-    (line(139, 53, 143, 73), (143, 75)),
-    (line(90, 0, 65, 21), (58, 0)),
-    (line(73, 88, 102, 81), (85, 95)),
-  ] {
+  for (dam, outlet) in dams_at_edges {
     draw(tab, dam)
     expect lake_rings(tab) == [outlet] and pond_rings(tab).is_empty()
     expect not tab.overflows_horizontally(css("html"))
