@@ -106,6 +106,9 @@ each time one is made.
 - A dam only has to touch its lake, so one long wall can hold both lakes while the other is a token.
 - If several lakes lie against a wall, the tunnel chooses which is the dam's own. Until then it goes
   by the size of the lake and of its stream.
+- A dam takes a hint's place if it holds water and its wall comes within 250 m of the hint's middle.
+  With Hints on, its card then gives the surveyor's height there, or the nearer one's if it has taken
+  both. A new dam rises to its lower bank, which may be higher.
 - Trimming a wall lowers neither dam's lake, nor any that's larger than its own, and never stops a
   design from running. It may drain a smaller pond.
 - A run of changes to one slider is one step for Undo, and running the day or trimming ends it.

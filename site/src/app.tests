@@ -88,8 +88,10 @@ test "the cards give each part's size and price, and those add up" {
   draw_scheme(tab)
   expect card(tab, :dam_a)
     == "Dam A $48M 51 m tall, 283 m long Holds 6.6 million m³. Spills over its crest."
+      + " The surveyor's dam here is 50 m tall."
   expect card(tab, :dam_b)
     == "Dam B $57M 57 m tall, 350 m long Holds 17.8 million m³. Spills over its crest."
+      + " The surveyor's dam here is 50 m tall."
   expect card(tab, :tunnel)
     .ends_with("$97M 2.4 km long. Can move 6.6 million m³ between lakes 158 m apart in height.")
   expect tab.texts(css(".tag.lake")) == ["Dam A · 589 m", "Dam B · 431 m"]

@@ -2,7 +2,8 @@
 import ./game
 import ./playback
 import ./progress
-import ./rules/design { Line, dam_parts }
+import ./rules/design { DamHeight, Line, Part, dam_parts }
+import ./rules/works { BuiltDam }
 
 const near_meters = 250
 
@@ -24,9 +25,24 @@ pub fn toggle() {
   @hinted_valley = if @are_on { none } else { game.valley.number }
 }
 
-fn is_taken(hint: Line) -> Bool {
-  game.works.dams.any(
-    dam => dam.lake is not none
-      and dam.wall.spots.any(spot => spot.meters_to(hint.middle()) <= near_meters)
-  )
+// The height of the surveyor's dam whose place this one has taken, or of the nearer of two.
+pub fn surveyors_height(part: Part) -> DamHeight? {
+  if not @are_on { return none }
+  dam = try game.works.dam(part)
+  dam_parts
+    .filter_map(site => game.valley.benchmark.design.dam(site))
+    .filter(hint => takes_place_of(dam, hint.line))
+    .min_by(hint => meters_between(dam, hint.line))?.height
+}
+
+fn is_taken(hint: Line) -> Bool { game.works.dams.any(dam => takes_place_of(dam, hint)) }
+
+fn takes_place_of(dam: BuiltDam, hint: Line) -> Bool {
+  dam.lake is not none and meters_between(dam, hint) <= near_meters
+}
+
+// From the middle of a hint to the nearest part of a wall.
+fn meters_between(dam: BuiltDam, hint: Line) -> Int {
+  dam.wall.spots.map(spot => spot.meters_to(hint.middle())).min()
+    else panic("a wall stands on its lowest ground at least")
 }

@@ -33,4 +33,5 @@ small { color: var(--lamp); font-size: 12px }
 
 input { width: 100%; min-width: 0; min-height: 20px }
 p { margin: 0; padding: 0 13px 9px; color: var(--muted-foreground); line-height: 1.4 }
+.surveyor { margin-top: -7px; color: var(--lamp) }
 .leak { color: var(--outlet) }

@@ -1,5 +1,6 @@
 // A card for each part of the design, with its figures and controls.
 import /site/src/game
+import /site/src/hints
 import /site/src/rules/design { Dam, DamHeight, Part, lowest_dam, tallest_dam }
 import /site/src/rules/spill { spill_of }
 import /site/src/rules/trim { trimmed_height }
@@ -66,6 +67,9 @@ view DamFigures(part: Part, dam: Dam) {
     </p>
   } else {
     <p class="leak">"Holds no water."</p>
+  }
+  if hints.surveyors_height(part) is some(height) {
+    <p class="surveyor">"The surveyor's dam here is {height} m tall."</p>
   }
 }
 
