@@ -14,7 +14,8 @@ It's written in Stet, whose pages are experimental, and it has only been tried i
 ## How to play
 
 1. Drag across a stream, from hillside to hillside, and a lake fills behind the dam. An orange ring
-   marks where it spills. Drag a dam's ends to reshape it, or set its height with its slider.
+   marks where it spills. Drag a dam's ends to reshape it, or set its height with its slider. In a
+   narrow window, the price and the budget are just above the map.
 2. Dam a second valley, well above or below the first, and drag a tunnel between the lakes.
 3. Run the day, or drag along its chart. Wind pumps water uphill until 06:00, and that has to last
    until midnight. After one run, the chart forecasts the effect of each change.

@@ -6,6 +6,7 @@ import ./views/coach { Coach }
 import ./views/map { ValleyMap }
 import ./views/parts { Parts }
 import ./views/side_view { SideView }
+import ./views/tally { Tally }
 import ./views/timeline { Timeline }
 import ./views/toolbar { Toolbar, ValleyPicker }
 
@@ -35,6 +36,7 @@ view Page() {
     </header>
     <main>
       <Coach/>
+      <Tally/>
       <ValleyMap/>
       <Timeline/>
     </main>

@@ -247,6 +247,30 @@ test "the page fits a phone" {
   expect advice(tab) == "Ready to run" and not tab.overflows_horizontally(css("html"))
 }
 
+test "a phone shows the price and the budget with the whole map, during a drag and after it" {
+  set_time_limit(120s)
+  tab = open_game("/?valley=4")
+  expect not tab.is_visible(css(".tally"))
+  tab.resize(390, 800)
+  expect tab.texts(css(".tally span")) == ["Your design $0M", "Budget $154M"]
+  frame = tab.bounding_box(map)
+  expect frame.width == 374.0 and frame.height.is_near(374.0 / 1.5, 0.1)
+
+  pull(tab, line(80, 46, 83, 66))
+  for is_let_go in [false, true] {
+    if is_let_go { tab.pointer_up() }
+    expect tab.texts(css(".tally.over span")) == ["Your design $388M", "Budget $154M"]
+    expect tab.bounding_box(css("html")).y == 0.0 and tab.bounding_box(map) == frame
+    expect not tab.bounding_box(css(".tally")).overlaps(frame)
+    for box in tab.bounding_boxes(css(".tally span, #works")) {
+      expect box.x >= 0.0 and box.x + box.width <= 390.0
+      expect box.y >= 0.0 and box.y + box.height <= 800.0
+    }
+
+    expect not tab.overflows_horizontally(css("html"))
+  }
+}
+
 test "a saddle far from the dam is pointed out" {
   set_time_limit(120s)
   tab = open_game()
