@@ -27,6 +27,31 @@ links to one. The browser remembers each one's design, its best price and the de
 any other. Tabs on one valley share its design, and a change in one clears Undo in the others. On the
 map, the arrow keys, Shift, Enter and Escape do what the pointer does.
 
+## The week
+
+A switch chooses Day or Week, for the one design on the map. Switching stops a run, and isn't a step
+for Undo. The choice is kept in the tab's address, and `?valley=6&run=week` links to a week.
+
+A week runs from Monday 00:00 to Sunday 24:00. Monday starts as a day does, and each later day with
+the water where it was left. The wind blows until 06:00, at this multiple of the town's peak. A
+single day's is 3.
+
+| Valleys | Mon | Tue | Wed | Thu | Fri | Sat | Sun |
+|-|-|-|-|-|-|-|-|
+| 1, 4, 7… | 5 | 4 | 1 | 4 | 2 | 2 | 4 |
+| 2, 5, 8… | 6 | 2 | 2 | 2 | 4 | 3 | 3 |
+| 3, 6, 9… | 3 | 4 | 6 | 0 | 4 | 3 | 3 |
+
+- After a blackout no water moves until midnight, and the town stays dark until it's tried again at
+  dawn. Only a week with no blackout wins.
+- The town asks nothing of the lakes before dawn, so a night with no wind is no blackout in itself.
+- A lost week's remedy is for its first blackout. Too little drop comes first, and then the lake that
+  last stopped the pumps, which is the upper if both did. If neither ever did, it's the tunnel.
+- The week has its own stars, budget, best price, kept design and hints, under the day's rules. Its
+  chart only forecasts once a week has been run to its end, and the day's once a day has.
+- The surveyor's design for the week has no slack: a meter off either dam brings a blackout. Where
+  the surveyor gave up, the week has no budget or hints, and any win earns three stars.
+
 ## The rules, and what's proved
 
 The proofs are about the code in site/src/rules/, for calls that return. That it always returns,
