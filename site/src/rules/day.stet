@@ -10,8 +10,10 @@ pub const midnight = 24 * 60
 // What the town needs in each hour from dawn, as a percentage of its peak.
 const demand_percents = [45, 70, 75, 60, 55, 55, 60, 55, 50, 55, 65, 85, 100, 100, 90, 75, 60, 45]
 
-// The night's spare wind, as a multiple of the town's peak.
-const wind_per_peak = 3
+// A night's spare wind, as a multiple of the town's peak.
+pub type Wind = Int where it >= 0
+
+pub const usual_wind: Wind = 3
 
 // A unit of water weighs a tonne, and gives up this much for each decimeter that it falls.
 const joules_per_drop = 980
@@ -31,7 +33,7 @@ pub data Water { upper: Units, lower: Units }
 
 // `water[t]` is where the water is at time t. The lights are on until `lights_out`, which is
 // midnight if they never fail.
-pub data Day { water: List<Water>, lights_out: Int }
+pub data Day { wind: Wind, water: List<Water>, lights_out: Int }
 
 pub fn Day.is_won(self) -> Bool { @lights_out == midnight }
 
@@ -61,7 +63,7 @@ pub fn Plant.drop(self, water: Water) -> Int {
 pub fn Plant.usable_water(self) -> Units { min(@upper.capacity(), @lower.capacity()) }
 
 // No unit has been made or lost since the day began, and neither lake is overfull.
-spec fn Plant.accounts_for(self, water: Water) -> Bool {
+pub spec fn Plant.accounts_for(self, water: Water) -> Bool {
   water.upper + water.lower == @lower.capacity()
     and water.upper <= @upper.capacity()
     and water.lower <= @lower.capacity()
@@ -87,7 +89,7 @@ pub proof fn makes_no_energy(plant: Plant, water: Water, units: Units, wind: Meg
 
 // The pumps lifted no more than this power pays for, and less only if they ran out of water or
 // room.
-spec fn Plant.is_pumped(self, before: Water, after: Water, megawatts: Int) -> Bool {
+pub spec fn Plant.is_pumped(self, before: Water, after: Water, megawatts: Int) -> Bool {
   lifted = after.upper - before.upper
   has_to_stop = after.lower == 0 or after.upper == @upper.capacity()
   lifted >= 0
@@ -96,7 +98,7 @@ spec fn Plant.is_pumped(self, before: Water, after: Water, megawatts: Int) -> Bo
 }
 
 // The turbines had enough drop, and let fall the fewest whole units that give this power.
-spec fn Plant.is_generated(self, before: Water, after: Water, megawatts: Int) -> Bool {
+pub spec fn Plant.is_generated(self, before: Water, after: Water, megawatts: Int) -> Bool {
   fallen = before.upper - after.upper
   @drop(before) >= least_drop
     and @pays_for(before, fallen, megawatts)
@@ -104,19 +106,22 @@ spec fn Plant.is_generated(self, before: Water, after: Water, megawatts: Int) ->
 }
 
 // There's too little drop, or all the water that's uphill couldn't give this power for a minute.
-spec fn Plant.falls_short(self, water: Water, megawatts: Int) -> Bool {
+pub spec fn Plant.falls_short(self, water: Water, megawatts: Int) -> Bool {
   @drop(water) < least_drop or not @pays_for(water, water.upper, megawatts)
 }
 
-// The day begins with the lower lake full, and the upper one drained to the tunnel's mouth.
-pub fn Plant.run(self, peak: Megawatts) -> Day {
+// The day begins with the lower lake full and the upper one drained to the tunnel's mouth, apart
+// from any water that the day before left uphill.
+pub fn Plant.run(self, peak: Megawatts, wind: Wind = usual_wind, left: Units = 0) -> Day {
+  require left <= @usable_water()
+  claim result.wind == wind
   claim result.water.size == midnight + 1 and dawn <= result.lights_out <= midnight
   claim every water in result.water { @accounts_for(water) }
 
-  // All the water that's ever uphill was lifted by the night's wind.
-  claim result.water[0].upper == 0
+  // All the water that's ever uphill was left there, or lifted by the night's wind.
+  claim result.water[0].upper == left
   claim every minute in 0..dawn {
-    @is_pumped(result.water[minute], result.water[minute + 1], peak * wind_per_peak)
+    @is_pumped(result.water[minute], result.water[minute + 1], peak * wind)
   }
 
   claim every minute in dawn..midnight {
@@ -138,19 +143,19 @@ pub fn Plant.run(self, peak: Megawatts) -> Day {
     result.water[minute + 1] == result.water[minute]
   }
 
-  var water: List<Water> = [Water { upper: 0, lower: @lower.capacity() }]
-  for minute in 0..dawn { water.push(@pump(water[minute], peak * wind_per_peak)) }
+  var water: List<Water> = [Water { upper: left, lower: @lower.capacity() - left }]
+  for minute in 0..dawn { water.push(@pump(water[minute], peak * wind)) }
 
   for minute in dawn..midnight {
     after = @generate(water[minute], demand(peak, minute)) else {
       water.grow_by(midnight - minute, water[minute])
-      return Day { water, lights_out: minute }
+      return Day { wind, water, lights_out: minute }
     }
 
     water.push(after)
   }
 
-  Day { water, lights_out: midnight }
+  Day { wind, water, lights_out: midnight }
 }
 
 // Pumps for a minute, or until the upper lake is full or the lower one is empty.

@@ -1,0 +1,108 @@
+import ./design { Dam, DamHeight, Design }
+import ./gorge { line }
+import ./reservoir { Reservoir }
+import ./span { Span }
+import ./valley { Valley }
+
+// Monday is day 0.
+pub fn at(day: Int, hour: Int, minute: Int = 0) -> Int { (day * 24 + hour) * 60 + minute }
+
+// A design for valley 1, which wins the day with Dam B at 37 m.
+fn scheme(dam_b: DamHeight) -> Design {
+  Design {
+    dam_a: Dam { line: line(67, 25, 71, 29), height: 51 },
+    dam_b: Dam { line: line(57, 64, 64, 64), height: dam_b },
+    tunnel: line(70, 24, 60, 68),
+  }
+}
+
+fn week_of(valley: Valley, design: Design) -> Run {
+  :ready(built) = valley.build(design).verdict() else panic("this design should run")
+  run_days(built.plant, valley.benchmark.peak, Span.week.winds(valley.number))
+}
+
+test "the valleys take three weeks of wind in turn, and all have the same day" {
+  (number, winds) = each(
+    (1, "5414224"),
+    (2, "6222433"),
+    (3, "3460433"),
+    (4, "5414224"),
+    (998, "6222433"),
+    (999, "3460433"),
+  )
+
+  expect Span.week.winds(number).map(wind => "{wind}").join("") == winds
+  expect Span.day.winds(number) == [3]
+}
+
+test "a scheme that wins the day goes dark three times in the week" {
+  run = week_of(Valley(1), scheme(37))
+  expect [at(0, 6), at(1, 0), at(2, 6), at(3, 6)].map(time => run.water(time).upper)
+    == [6_149_500, 1_209_928, 3_247_806, 6_149_500]
+  for time in at(2, 17, 43)..=at(3, 0) { expect run.water(time).upper == 6002 }
+
+  var changes = List<Int>()
+  for time in 1..=run.end() {
+    expect run.water(time).upper + run.water(time).lower == 6_149_500
+    if run.is_lit(time) != run.is_lit(time - 1) { changes.push(time) }
+  }
+
+  expect changes == [at(2, 17, 43), at(3, 6), at(4, 23, 17), at(5, 6), at(5, 19, 56), at(6, 6)]
+  expect not run.is_won() and run.first_blackout() == at(2, 17, 43)
+  expect run.minutes_lit() == 114 * 60 + 56 and run.megawatt_hours(170, run.end()) == 12_882
+}
+
+// A lake with upright sides.
+fn tank(floor: Int, area: Int, depth: Int) -> Reservoir {
+  Reservoir { floor, volumes: List.filled_by(depth + 1, layers => layers * area) }
+}
+
+// The rules as one loop over the week's minutes, for two tanks. It gives the water that's uphill
+// after each minute, and the minutes in which the town went without.
+fn plain_week(upper: Tank, lower: Tank, peak: Int, winds: [Int]) -> (List<Int>, List<Int>) {
+  percents = [45, 70, 75, 60, 55, 55, 60, 55, 50, 55, 65, 85, 100, 100, 90, 75, 60, 45]
+  total = lower.area * lower.depth
+  var uphill = 0, is_out = false, amounts = List<Int>(), dark = List<Int>()
+  for time in 0..7 * 24 * 60 {
+    hour = time / 60 % 24
+    drop = (upper.floor + uphill / upper.area) - (lower.floor + (total - uphill) / lower.area)
+    if hour < 6 {
+      is_out = false
+      joules = winds[time / 1440] * peak * 60_000_000 * 9 / 10
+      uphill = min(uphill + joules / (max(drop, 100) * 980), min(total, upper.area * upper.depth))
+    } else {
+      joules = peak * percents[hour - 6] / 100 * 60_000_000
+      needed = joules.ceil_div(max(drop, 1) * 980 * 9 / 10)
+      is_out = is_out or drop < 100 or needed > uphill
+      if is_out { dark.push(time) } else { uphill -= needed }
+    }
+
+    amounts.push(uphill)
+  }
+
+  (amounts, dark)
+}
+
+data Tank { floor: Int, area: Int, depth: Int }
+
+test "a week agrees with one plain loop over its minutes" (
+  rise: u8,
+  areas: (u8, u8),
+  peak: u8,
+  nights: [u8; 7],
+) {
+  upper = Tank { floor: 300 + 10 * Int(rise), area: 1 + 200 * Int(areas.0), depth: 300 }
+  lower = Tank { floor: 0, area: 1 + 200 * Int(areas.1), depth: 400 }
+  plant = Plant {
+    upper: tank(upper.floor, upper.area, upper.depth),
+    lower: tank(lower.floor, lower.area, lower.depth),
+    efficiency: 900,
+  }
+
+  winds: List<Wind> = nights.map(night => Int(night) % 7)
+  run = run_days(plant, peak, winds)
+  (amounts, dark) = plain_week(upper, lower, peak, winds)
+  expect List.filled_by(run.end(), time => run.water(time + 1).upper) == amounts
+  expect run.first_blackout() == dark.first() and run.is_won() == dark.is_empty()
+  expect run.minutes_lit() == 126 * 60 - dark.size
+}
