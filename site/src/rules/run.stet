@@ -1,5 +1,5 @@
 // Days that follow one another. A time here is in minutes since the first of them began.
-import ./day { Day, Megawatts, Plant, Water, Wind, dawn, demand, midnight }
+import ./day { Day, Megawatts, Plant, Water, Wind, dawn, demand, least_drop, midnight }
 
 pub data Run { days: List<Day> }
 
@@ -81,4 +81,19 @@ pub fn Run.megawatt_hours(self, peak: Megawatts, until: Int) -> Int {
   }
 
   total / 60
+}
+
+// What a blackout is put down to. A lake comes with the day on which it stopped the pumps.
+pub type Cause = too_little_drop | full_upper(Int) | drained_lower(Int) | losses
+
+// The pumps last stopped on the night of the blackout, or on any night before it.
+pub fn Run.cause(self, plant: Plant, blackout: Int) -> Cause {
+  if plant.drop(@water(blackout)) < least_drop { return :too_little_drop }
+  for index in reverse 0..=@locate(blackout).0 {
+    at_dawn = @days[index].water[dawn]
+    if at_dawn.upper == plant.upper.capacity() { return :full_upper(index) }
+    if at_dawn.lower == 0 { return :drained_lower(index) }
+  }
+
+  :losses
 }

@@ -57,6 +57,32 @@ fn tank(floor: Int, area: Int, depth: Int) -> Reservoir {
   Reservoir { floor, volumes: List.filled_by(depth + 1, layers => layers * area) }
 }
 
+// These lakes are so shallow that the drop is always within 0.1 m of 400 m. For a peak of 100 MW, a
+// day takes 1.2 million units, and each multiple of the wind lifts 0.5 million.
+fn first_cause(upper: Int, lower: Int, winds: [Wind]) -> Cause? {
+  plant = Plant { upper: tank(4000, upper, 1), lower: tank(0, lower, 1), efficiency: 900 }
+  run = run_days(plant, 100, winds)
+  run.cause(plant, try run.first_blackout())
+}
+
+test "the lake that last stopped the pumps before the first blackout is blamed, or else the tunnel" {
+  (small, large) = (1_400_000, 9_000_000)
+  expect first_cause(small, large, [3, 3, 1, 6, 0]) == :full_upper(1)
+  expect first_cause(large, small, [3, 3, 1, 6, 0]) == :drained_lower(1)
+  expect first_cause(small, small, [3, 3, 1, 6, 0]) == :full_upper(1)
+  expect first_cause(large, 1_000_000, [3, 3]) == :drained_lower(0)
+  expect first_cause(large, small, [2, 6, 0]) == :losses
+  expect first_cause(large, large, [3, 3, 3]) is none
+}
+
+// The drop is 10.5 m with the upper lake full, and 9 m with it drained.
+test "too little drop is blamed before a lake that stopped the pumps" {
+  plant = Plant { upper: tank(105, 90_000, 5), lower: tank(0, 45_000, 15), efficiency: 900 }
+  run = run_days(plant, 10, [6])
+  expect run.water(dawn).upper == plant.upper.capacity()
+  expect run.first_blackout().map(time => run.cause(plant, time)) == :too_little_drop
+}
+
 // The rules as one loop over the week's minutes, for two tanks. It gives the water that's uphill
 // after each minute, and the minutes in which the town went without.
 fn plain_week(upper: Tank, lower: Tank, peak: Int, winds: [Int]) -> (List<Int>, List<Int>) {
