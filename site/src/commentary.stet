@@ -1,27 +1,30 @@
 // What the page says as a day goes by.
-import ./rules/day { Day, dawn, least_drop, midnight }
+import ./rules/day { dawn }
 import ./rules/design { Part }
+import ./rules/run { Cause, Run }
 import ./rules/spill { Spill, spill_of }
 import ./rules/valley { Valley }
 import ./rules/works { Scheme, Works }
 import ./words { Advice, praise, problem, tip }
 
-pub fn comment(valley: Valley, works: Works, scheme: Scheme, run: Day, minute: Int) -> Advice {
+pub fn comment(valley: Valley, works: Works, scheme: Scheme, run: Run, time: Int) -> Advice {
   cost = works.cost()
   town = valley.town().name
-  if minute < dawn and run.flow(minute) > 0 {
+  (index, minute) = run.locate(time)
+  day = run.days[index]
+  if minute < dawn and day.flow(minute) > 0 {
     tip("Pumping uphill", "{town} is asleep, and spare wind is lifting water through the tunnel.")
   } else if minute < dawn {
     tip("The pumps have stopped", "They've lifted all the water that they can.")
-  } else if minute < run.lights_out {
+  } else if minute < day.lights_out {
     praise(
       "The lights are on",
       "Water is falling through the turbines, and {town} is living on it.",
     )
-  } else if run.lights_out < midnight {
+  } else if run.first_blackout() is some(blackout) {
     problem(
-      "Lights out at {words.clock(run.lights_out)}, after {words.duration(run.lights_out - dawn)}",
-      remedy(works, scheme, run),
+      "Lights out at {words.clock(blackout)}, after {words.duration(run.minutes_lit())}",
+      remedy(works, scheme, run.cause(scheme.plant, blackout)),
     )
   } else {
     praise(
@@ -49,17 +52,16 @@ table enlarge(part: Part, spill: Spill?) -> Text {
 
 expect enlarge(:dam_b, some(:saddle(900))) == "Move Dam B"
 
-fn remedy(works: Works, scheme: Scheme, run: Day) -> Text {
+fn remedy(works: Works, scheme: Scheme, cause: Cause) -> Text {
   upper = enlarge(scheme.upper.part, spill_of(works, scheme.upper.part))
   lower = enlarge(scheme.lower.part, spill_of(works, scheme.lower.part))
   other_ways = "put the tunnel in deeper water, or find a bigger drop"
-  if scheme.plant.drop(run.water[run.lights_out]) < least_drop {
-    "The lakes came too near to one level. Find two that are further apart in height."
-  } else if run.water[dawn].upper == scheme.plant.upper.capacity() {
-    "The upper lake gave too little. {upper}, {other_ways}."
-  } else if run.water[dawn].lower == 0 {
-    "The pumps drained the lower lake. {lower}, {other_ways}."
-  } else {
-    "The pumps ran all night, but the tunnel wasted too much of their work. Make it shorter."
+  match cause {
+    :too_little_drop =>
+      "The lakes came too near to one level. Find two that are further apart in height."
+    :full_upper(_) => "The upper lake gave too little. {upper}, {other_ways}."
+    :drained_lower(_) => "The pumps drained the lower lake. {lower}, {other_ways}."
+    :losses =>
+      "The pumps ran all night, but the tunnel wasted too much of their work. Make it shorter."
   }
 }

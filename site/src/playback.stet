@@ -3,8 +3,10 @@ import ./game
 import ./paint/instant { Instant }
 import ./progress
 import ./rules/attempt { Win }
-import ./rules/day { Day, midnight }
+import ./rules/day { midnight }
 import ./rules/design { Part }
+import ./rules/run { Run, run_days }
+import ./rules/span { Span }
 import ./rules/surface { Height }
 
 const minutes_per_second = 90.0
@@ -16,8 +18,8 @@ pub var is_playing = false
 // Once one day has been seen to its end, the timeline forecasts the effect of each change.
 pub var has_forecast = false
 
-pub live outcome: Day? = if game.verdict is :ready(scheme) {
-  scheme.plant.run(game.valley.benchmark.peak)
+pub live outcome: Run? = if game.verdict is :ready(scheme) {
+  run_days(scheme.plant, game.valley.benchmark.peak, Span.day.winds(game.valley.number))
 } else {
   none
 }

@@ -100,7 +100,7 @@ fn paint_machinery(pen: Pen, plant: Plant, now: Instant) {
 
   for hub in [at(12.0, 21.0), at(31.0, 15.0)] {
     stroke_line(pen, [hub, at(hub.x, top - 8.0)], "white", 1.2)
-    paint_blades(pen, hub, 3, 9.0, hub.x + F64(min(now.minute, dawn)) * 0.06, "white")
+    paint_blades(pen, hub, 3, 9.0, hub.x + F64(min(now.minute, dawn) * now.wind) * 0.02, "white")
   }
 }
 

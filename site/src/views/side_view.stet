@@ -35,7 +35,7 @@ pub view SideView() {
     ></canvas>
     <figcaption>
       if playback.outcome is some(run) and playback.minute is some(minute) {
-        water = run.water[minute]
+        water = run.water(minute)
         <Amount label="Upper" units={water.upper}/>
         <Amount label="+ Lower" units={water.lower}/>
         <Amount label="= In reach" units={water.upper + water.lower}/>

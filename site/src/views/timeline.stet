@@ -2,7 +2,8 @@
 import icons { Icon }
 import /site/src/game
 import /site/src/playback
-import /site/src/rules/day { Day, dawn, demand, megawatt_hours_until, midnight }
+import /site/src/rules/day { dawn, demand, megawatt_hours_until, midnight }
+import /site/src/rules/run { Run }
 import /site/src/words
 
 // The chart's units are minutes across, and percent of the town's peak upward.
@@ -53,15 +54,13 @@ view Reading() {
       <strong>
         if playback.minute is some(minute) {
           {words.clock(minute)}
-        } else if run.is_won() {
-          "Forecast: lit all day"
+        } else if run.first_blackout() is some(blackout) {
+          "Forecast: out at {words.clock(blackout)}"
         } else {
-          "Forecast: out at {words.clock(run.lights_out)}"
+          "Forecast: lit all day"
         }
       </strong>
-      <span>
-        "{megawatt_hours_until(peak, min(@known_until, run.lights_out)).with_commas()} of {needed} MWh"
-      </span>
+      <span>"{run.megawatt_hours(peak, @known_until).with_commas()} of {needed} MWh"</span>
     } else {
       <span>"{needed} MWh needed"</span>
     }
@@ -73,8 +72,11 @@ view Chart() {
     <rect class="night" width={dawn - 4} height={chart_height}/>
     <g class="wanted"><Bars from={dawn} until={midnight}/></g>
     if playback.outcome is some(run) {
-      <g class="lit"><Bars from={dawn} until={min(@known_until, run.lights_out)}/></g>
-      <g class="unlit"><Bars from={run.lights_out} until={@known_until}/></g>
+      for index, day in run.days key index {
+        (start, lights_out) = (index * midnight, index * midnight + day.lights_out)
+        <g class="lit"><Bars from={start} until={min(@known_until, lights_out)}/></g>
+        <g class="unlit"><Bars from={lights_out} until={min(@known_until, start + midnight)}/></g>
+      }
       <polyline class="stored" points={stored_points(run, @known_until)}/>
     }
     if playback.minute is some(minute) {
@@ -83,22 +85,22 @@ view Chart() {
   </svg>
 }
 
-// The town's demand in each hour, for the part of the day between two times.
+// The town's demand in each hour between two times.
 view Bars(from: Int, until: Int) {
-  for hour in 0..24 {
+  for hour in from / 60..until.ceil_div(60) {
     (start, end) = (max(hour * 60, from), min(hour * 60 + 56, until))
-    if start >= end { continue }
-    height = demand(chart_height, start)
+    if start >= end or start % midnight < dawn { continue }
+    height = demand(chart_height, start % midnight)
     <rect x={start} y={chart_height - height} width={end - start} height={height}/>
   }
 }
 
 // The water in the upper lake, scaled so that it peaks at the top of the chart.
-fn stored_points(run: Day, until: Int) -> Text {
-  most = F64(max(run.water[dawn].upper, 1))
+fn stored_points(run: Run, until: Int) -> Text {
+  most = F64(max(run.days.map(day => day.water[dawn].upper).max() else 0, 1))
   var points = ""
   for minute in 0..=until by 5 {
-    points.add("{minute},{(98.0 - 96.0 * F64(run.water[minute].upper) / most).to_fixed(1)} ")
+    points.add("{minute},{(98.0 - 96.0 * F64(run.water(minute).upper) / most).to_fixed(1)} ")
   }
 
   points
