@@ -51,6 +51,9 @@ single day's is 3.
   chart only forecasts once a week has been run to its end, and the day's once a day has.
 - The surveyor's design for the week has no slack: a meter off either dam brings a blackout. Where
   the surveyor gave up, the week has no budget or hints, and any win earns three stars.
+- The surveyor gave up on the week in 29 valleys: 11, 117, 121, 146, 186, 198, 209, 244, 297, 303,
+  343, 351, 471, 515, 519, 543, 548, 585, 627, 651, 710, 737, 750, 791, 798, 803, 838, 931 and 963.
+  Nobody has shown that those can be won.
 
 ## The rules, and what's proved
 

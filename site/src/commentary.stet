@@ -28,15 +28,15 @@ pub fn comment(valley: Valley, works: Works, scheme: Scheme, run: Run, time: Int
     )
   } else {
     praise(
-      "{"★".repeat(valley.stars_for(cost))} The lights stayed on for all 18 hours",
+      "{"★".repeat(valley.stars_for(:day, cost))} The lights stayed on for all 18 hours",
       next_goal(valley, cost),
     )
   }
 }
 
 fn next_goal(valley: Valley, cost: Int) -> Text {
-  match valley.stars_for(cost) {
-    1 => "Save {words.money(cost - valley.budget())} to meet the budget. Is either lake bigger than it needs to be?"
+  match valley.stars_for(:day, cost) {
+    1 => "Save {words.money(cost - valley.benchmark.budget())} to meet the budget. Is either lake bigger than it needs to be?"
     2 => "You're within budget. Save {words.money(cost - valley.benchmark.cost + 1)} more to beat the surveyor."
     else =>
       "You beat the surveyor by {words.money(valley.benchmark.cost - cost)}. Try another valley."

@@ -21,14 +21,14 @@ const wanted_storage = 90_000_000
 pub data Site { dam: Dam, cost: Millions, lake: Lake, volume: Int, deepest: Spot }
 
 // Tries dams at intervals along every stream.
-pub fn find_sites(terrain: Terrain) -> List<Site> {
+pub fn find_sites(terrain: Terrain, heights: [DamHeight] = trial_heights) -> List<Site> {
   var sites = List<Site>(), tried = List<Spot>()
   for cell in terrain.drainage.upstream_order {
     spot = Spot.of_cell(cell)
     if terrain.drainage.catchment[cell] < smallest_stream or spot.cells_from_edge() < 7 { continue }
     if tried.any(other => (other.x - spot.x).abs() + (other.y - spot.y).abs() < 6) { continue }
     tried.push(spot)
-    sites.append(trial_heights.filter_map(height => try_site(terrain, spot, height)))
+    sites.append(heights.filter_map(height => try_site(terrain, spot, height)))
   }
 
   sites

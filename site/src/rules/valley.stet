@@ -4,9 +4,11 @@ import ./day { Megawatts, Plant }
 import ./design { Design, Part }
 import ./grid { Spot }
 import ./settlement { Settlement, pick_names, settle, town_site, valley_name }
+import ./span { Span }
 import ./survey { Site, find_sites, propose }
 import ./terrain { Terrain }
 import ./wall { Millions }
+import ./weeks { surveyed_week }
 import ./works { Works }
 
 pub const last_valley = 999
@@ -17,7 +19,7 @@ pub type Number = Int where 1 <= it <= last_valley
 // The surveyor's design, its price, and the peak demand that's set by it.
 pub data Benchmark { design: Design, cost: Millions, peak: Megawatts }
 
-// The first of the settlements is the town.
+// The first of the settlements is the town. The benchmark is the day's, and the week has its peak.
 pub data Valley {
   number: Number,
   name: Text,
@@ -100,10 +102,18 @@ pub fn Valley.build(self, design: Design) -> Works {
   Works(@terrain, @settlements.flat_map(place => place.houses), design)
 }
 
-// The budget is a quarter more than the surveyor's price.
-pub fn Valley.budget(self) -> Millions { (@benchmark.cost * 5).ceil_div(4) }
+// It's none for a week that the surveyor gave up on.
+pub fn Valley.benchmark_for(self, span: Span) -> Benchmark? {
+  if span == :day { return @benchmark }
+  (design, cost) = try surveyed_week(@number)
+  Benchmark { ..@benchmark, design, cost }
+}
 
-// What a design earns at this price, if it keeps the lights on all day.
-pub fn Valley.stars_for(self, cost: Millions) -> Int {
-  if cost < @benchmark.cost { 3 } else if cost <= @budget() { 2 } else { 1 }
+// The budget is a quarter more than the surveyor's price.
+pub fn Benchmark.budget(self) -> Millions { (@cost * 5).ceil_div(4) }
+
+// What a design earns at this price, if the lights never go out.
+pub fn Valley.stars_for(self, span: Span, cost: Millions) -> Int {
+  benchmark = @benchmark_for(span) else return 3
+  if cost < benchmark.cost { 3 } else if cost <= benchmark.budget() { 2 } else { 1 }
 }

@@ -10,5 +10,12 @@ test "the surveyor's design spares every house and lights the town all day" {
 test "the second star is for meeting the budget, and the third for beating the surveyor" {
   var valley = Valley(1)
   valley.benchmark.cost = 200
-  expect [251, 250, 200, 199].map(cost => valley.stars_for(cost)) == [1, 2, 2, 3]
+  expect [251, 250, 200, 199].map(cost => valley.stars_for(:day, cost)) == [1, 2, 2, 3]
+}
+
+test "the week's stars go by its own price, or are all for any win if the surveyor gave up" {
+  expect [224, 223, 178, 177].map(cost => Valley(1).stars_for(:week, cost)) == [1, 2, 2, 3]
+  valley = Valley(11)
+  expect valley.benchmark_for(:week) is none and valley.stars_for(:week, 9999) == 3
+  expect valley.stars_for(:day, 9999) == 1
 }

@@ -5,9 +5,9 @@ import /site/src/words
 
 pub view Brief() {
   live cost = game.works.cost()
-  live budget = game.valley.budget()
+  live budget = game.valley.benchmark.budget()
   live best = progress.best_cost(game.valley.number)
-  live stars = @best.map(price => game.valley.stars_for(price)) else 0
+  live stars = @best.map(price => game.valley.stars_for(:day, price)) else 0
 
   <section class="brief">
     <h2>"Light {game.valley.town().name} for a day"</h2>

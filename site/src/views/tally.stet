@@ -4,7 +4,7 @@ import /site/src/words
 
 pub view Tally() {
   live cost = game.works.cost()
-  live budget = game.valley.budget()
+  live budget = game.valley.benchmark.budget()
 
   <p class="tally" class.over={@cost > @budget}>
     <span>"Your design " <strong>{words.money(@cost)}</strong></span>
