@@ -1,5 +1,7 @@
 // The page's figures and advice, as text.
+import ./rules/day { midnight }
 import ./rules/grid { Spot }
+import ./rules/span { Span }
 import ./rules/spill { Spill }
 import ./rules/surface { Height, meter }
 import ./rules/valley { Valley }
@@ -29,6 +31,28 @@ pub fn clock(minute: Int) -> Text { "{(minute / 60).zero_pad(2)}:{(minute % 60).
 pub fn duration(minutes: Int) -> Text { "{minutes / 60} h {minutes % 60} min" }
 
 expect [clock(365), clock(1440), duration(365)] == ["06:05", "24:00", "6 h 5 min"]
+
+pub const weekdays = ["Monday", "Tuesday", "Wednesday", "Thursday", "Friday", "Saturday", "Sunday"]
+
+// Only the last day has a 24:00.
+fn weekday_and_clock(time: Int) -> (Text, Text) {
+  index = min(time / midnight, weekdays.size - 1)
+  (weekdays[index], clock(time - index * midnight))
+}
+
+// What the clock shows, this many minutes into a day or a week.
+pub fn time_in(span: Span, time: Int) -> Text {
+  (weekday, hour) = weekday_and_clock(time)
+  if span == :day { clock(time) } else { "{weekday} {hour}" }
+}
+
+pub fn when(span: Span, time: Int) -> Text {
+  (weekday, hour) = weekday_and_clock(time)
+  if span == :day { "at {clock(time)}" } else { "on {weekday} at {hour}" }
+}
+
+expect [time_in(:day, 1440), time_in(:week, 1440), time_in(:week, 10_080), when(:week, 1439)]
+  == ["24:00", "Tuesday 00:00", "Sunday 24:00", "on Monday at 23:59"]
 
 pub table spill(kind: Spill) -> Text {
   :over_crest      => "over its crest"

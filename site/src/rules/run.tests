@@ -8,7 +8,7 @@ import ./valley { Valley }
 pub fn at(day: Int, hour: Int, minute: Int = 0) -> Int { (day * 24 + hour) * 60 + minute }
 
 // A design for valley 1, which wins the day with Dam B at 37 m.
-fn scheme(dam_b: DamHeight) -> Design {
+pub fn scheme(dam_b: DamHeight) -> Design {
   Design {
     dam_a: Dam { line: line(67, 25, 71, 29), height: 51 },
     dam_b: Dam { line: line(57, 64, 64, 64), height: dam_b },

@@ -6,7 +6,8 @@ import /site/src/playback
 import /site/src/words
 
 live advice = match (game.verdict, playback.outcome, playback.minute) {
-  (:ready(scheme), some(run), some(minute)) => comment(game.valley, game.works, scheme, run, minute)
+  (:ready(scheme), some(run), some(minute)) =>
+    comment(game.valley, :day, game.works, scheme, run, minute)
   (:holds_nothing(part), _, _) if game.drag?.part == part =>
     words.tip("Keep going", "Cross the stream, and climb the hillside beyond it.")
   (:tunnel_misses(_), _, _) if game.drag?.part == :tunnel =>
