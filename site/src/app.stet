@@ -1,4 +1,5 @@
-// Two Lakes and a Pipe: draw two dams and a tunnel, and keep a town's lights on for a day.
+// Two Lakes and a Pipe: draw two dams and a tunnel, and keep a town's lights on for a day or a
+// week.
 import widgets/shortcuts { Command, Listener }
 import ./game
 import ./views/brief { Brief }
@@ -8,7 +9,7 @@ import ./views/parts { Parts }
 import ./views/side_view { SideView }
 import ./views/tally { Tally }
 import ./views/timeline { Timeline }
-import ./views/toolbar { Toolbar, ValleyPicker }
+import ./views/toolbar { SpanSwitch, Toolbar, ValleyPicker }
 
 type Shortcut = undo | redo
 
@@ -32,6 +33,7 @@ view Page() {
     <header>
       <h1>"Two Lakes " <em>"and a"</em> " Pipe"</h1>
       <ValleyPicker/>
+      <SpanSwitch/>
       <Toolbar/>
     </header>
     <main>

@@ -5,12 +5,18 @@ import ./playback
 import ./progress
 import ./rules/design { Dam, DamHeight, Design, Part }
 import ./rules/grid { Spot }
+import ./rules/span { Span }
 import ./rules/stroke { Stroke }
 import ./rules/valley { Number, Valley }
 
 // The valley that's been asked for, which takes a moment to make.
 pub var wanted: Number = number_in_address() else progress.last_opened()
 pub var valley = Valley(@wanted)
+
+// This is kept in the address, so that each tab has its own.
+pub var span = if router.query("run") == "week" { Span.week } else { Span.day }
+pub live winds = @span.winds(@valley.number)
+pub live benchmark = @valley.benchmark_for(@span)
 
 // This is the part that a drag on open ground draws.
 pub var selected = Part.dam_a
@@ -26,11 +32,27 @@ var tuning: Part? = none
 pub live draft = @drag?.applied(@valley.terrain, @settled) else @settled
 pub live works = @valley.build(@draft)
 pub live verdict = @works.verdict()
-pub live can_bring_back = progress.best_design(@valley.number) is some(best) and best != @draft
+
+pub live can_bring_back =
+  progress.best_design(@valley.number, @span) is some(best) and best != @draft
 
 fn number_in_address() -> Number? { Number.of(try router.query("valley")?.to_int()) }
 
 pub fn go_to(number: Number) { @wanted = number }
+
+pub fn switch_to(chosen: Span) {
+  if chosen == @span { return }
+  playback.stop()
+  @span = chosen
+  update_address()
+}
+
+fn update_address() {
+  match @span {
+    :day => router.replace("?valley={@valley.number}")
+    :week => router.replace("?valley={@valley.number}&run=week")
+  }
+}
 
 task open_wanted {
   restart on @wanted
@@ -42,7 +64,7 @@ task open_wanted {
     @history.clear()
     playback.forget()
     settle(progress.design_for(@wanted))
-    router.replace("?valley={@wanted}")
+    update_address()
   }
 
   select_needed()
@@ -112,7 +134,7 @@ pub fn clear() {
 }
 
 pub fn bring_back_best() {
-  if progress.best_design(@valley.number) is some(best) { change_to(best) }
+  if progress.best_design(@valley.number, @span) is some(best) { change_to(best) }
 }
 
 fn change_to(changed: Design) {

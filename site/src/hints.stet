@@ -3,20 +3,23 @@ import ./game
 import ./playback
 import ./progress
 import ./rules/design { DamHeight, Line, Part, dam_parts }
+import ./rules/span { Span }
 import ./rules/works { BuiltDam }
 
 const near_meters = 250
 
 // Hints are for one valley at a time. They start on for a newcomer to the first.
-var hinted_valley: Int? = if progress.best_cost(1) is none { 1 } else { none }
+var hinted_valley: Int? = if Span.all.all(span => progress.best_cost(1, span) is none) {
+  1
+} else {
+  none
+}
 
-pub live are_on = @hinted_valley == game.valley.number
+pub live are_on = @hinted_valley == game.valley.number and game.benchmark is not none
 
 // A hint goes once there's a dam near it.
 pub live lines: List<Line> = if @are_on and playback.minute is none {
-  dam_parts
-    .filter_map(part => game.valley.benchmark.design.line(part))
-    .filter(line => not is_taken(line))
+  dam_parts.filter_map(part => game.benchmark?.design.line(part)).filter(line => not is_taken(line))
 } else {
   []
 }
@@ -30,7 +33,7 @@ pub fn surveyors_height(part: Part) -> DamHeight? {
   if not @are_on { return none }
   dam = try game.works.dam(part)
   dam_parts
-    .filter_map(site => game.valley.benchmark.design.dam(site))
+    .filter_map(site => game.benchmark?.design.dam(site))
     .filter(hint => takes_place_of(dam, hint.line))
     .min_by(hint => meters_between(dam, hint.line))?.height
 }

@@ -1,25 +1,31 @@
-// The day that's being watched.
+// The day or the week that's being watched.
 import ./game
 import ./paint/instant { Instant }
 import ./progress
 import ./rules/attempt { Win }
-import ./rules/day { midnight }
 import ./rules/design { Part }
 import ./rules/run { Run, run_days }
 import ./rules/span { Span }
 import ./rules/surface { Height }
 
-const minutes_per_second = 90.0
+// A day plays in 16 seconds, and a week in 30.
+table minutes_per_second(span: Span) -> F64 {
+  :day  => 90.0
+  :week => 336.0
+}
 
 // The time that's showing. It's none while the player is designing.
 pub var minute: Int? = none
 pub var is_playing = false
 
-// Once one day has been seen to its end, the timeline forecasts the effect of each change.
-pub var has_forecast = false
+// Once a day or a week has been seen to its end, its timeline forecasts the effect of each change.
+var seen = Set<Span>()
+pub live has_forecast = @seen.has(game.span)
+
+pub live end = game.span.minutes()
 
 pub live outcome: Run? = if game.verdict is :ready(scheme) {
-  run_days(scheme.plant, game.valley.benchmark.peak, Span.day.winds(game.valley.number))
+  run_days(scheme.plant, game.valley.benchmark.peak, game.winds)
 } else {
   none
 }
@@ -36,7 +42,7 @@ pub fn level_behind(part: Part) -> Height? {
 }
 
 pub fn toggle() {
-  if @minute is none or @minute == midnight { seek(0) }
+  if @minute is none or @minute == @end { seek(0) }
   @is_playing = @minute is not none and not @is_playing
 }
 
@@ -52,14 +58,14 @@ pub fn stop() {
   @is_playing = false
 }
 
-pub fn forget() { @has_forecast = false }
+pub fn forget() { @seen.clear() }
 
 fn show(time: Int) {
   @minute = time
-  if time < midnight { return }
+  if time < @end { return }
   @is_playing = false
-  @has_forecast = true
-  if Win.of(game.valley, game.draft) is some(win) { progress.save_win(win) }
+  @seen.add(game.span)
+  if Win.of(game.valley, game.span, game.draft) is some(win) { progress.save_win(win) }
 }
 
 task play {
@@ -71,8 +77,8 @@ task play {
     now = await Window.next_frame()
 
     // A hidden tab gets no frames, so a long gap counts as a short one.
-    clock += min(now - last_frame, 500.0) / 1000.0 * minutes_per_second
+    clock += min(now - last_frame, 500.0) / 1000.0 * minutes_per_second(game.span)
     last_frame = now
-    show(clock.to_int_clamped(0, midnight))
+    show(clock.to_int_clamped(0, @end))
   }
 }

@@ -4,6 +4,7 @@ import storage
 import ./game
 import ./rules/attempt { Attempt, Win }
 import ./rules/design { Design }
+import ./rules/span { Span }
 import ./rules/valley { Number }
 import ./rules/wall { Millions }
 
@@ -12,11 +13,19 @@ Progress is Json
 
 live saved = storage.slot("two-lakes", Progress {}, on.outside_change: game.follow_save())
 
+// The weeks have a slot of their own, or a tab that's running an older release would drop them when
+// it saves. Only their wins are used, since the design on the map is saved with the day.
+data Weeks { attempts: Map<Int, Attempt> = Map() }
+Weeks is Json
+
+live weeks = storage.slot("two-lakes-weeks", Weeks {})
+
 // A tab that the browser has frozen isn't told of other tabs' saves.
 task catch_up {
   loop {
     await Window.wait_for(["visibilitychange"])
     @saved.read_again()
+    @weeks.read_again()
   }
 }
 
@@ -26,11 +35,18 @@ pub fn design_for(number: Number) -> Design {
   @saved.value.attempts.get(number)?.design else Design {}
 }
 
-// The price of the cheapest design that has lit this valley all day.
-pub fn best_cost(number: Number) -> Millions? { @saved.value.attempts.get(number)?.best_cost }
+fn attempt_at(number: Number, span: Span) -> Attempt? {
+  match span {
+    :day => @saved.value.attempts.get(number)
+    :week => @weeks.value.attempts.get(number)
+  }
+}
+
+// The price of the cheapest design that has lit this valley all day, or all week.
+pub fn best_cost(number: Number, span: Span) -> Millions? { attempt_at(number, span)?.best_cost }
 
 // The design that set that price, unless an older save has only the price.
-pub fn best_design(number: Number) -> Design? { @saved.value.attempts.get(number)?.best_design }
+pub fn best_design(number: Number, span: Span) -> Design? { attempt_at(number, span)?.best_design }
 
 pub fn save_design(number: Number, drawn: Design) {
   @saved.change(it => {
@@ -40,5 +56,8 @@ pub fn save_design(number: Number, drawn: Design) {
 }
 
 pub fn save_win(win: Win) {
-  @saved.change(it => it.attempts.get_or_insert(win.number, Attempt()).record(win))
+  match win.span {
+    :day => @saved.change(it => it.attempts.get_or_insert(win.number, Attempt()).record(win))
+    :week => @weeks.change(it => it.attempts.get_or_insert(win.number, Attempt()).record(win))
+  }
 }

@@ -66,7 +66,7 @@ pub type Tone = plain | good | bad
 pub data Advice { tone: Tone, title: Text, detail: Text }
 
 // What to do next, or what's wrong and how to mend it.
-pub fn advice(valley: Valley, works: Works, verdict: Verdict) -> Advice {
+pub fn advice(valley: Valley, span: Span, works: Works, verdict: Verdict) -> Advice {
   match verdict {
     :missing(:tunnel) => tip(
       "Join the lakes",
@@ -103,7 +103,7 @@ pub fn advice(valley: Valley, works: Works, verdict: Verdict) -> Advice {
     )
     :ready(_) => praise(
       "Ready to run",
-      "Run the day, and see how long the lights stay on in {valley.town().name}.",
+      "Run the {span.name}, and see how long the lights stay on in {valley.town().name}.",
     )
   }
 }

@@ -1,25 +1,44 @@
 // What's kept of a player's work on one valley: the latest design, and the best.
 import json { Json }
 import ./design { Design }
+import ./run { run_days }
+import ./span { Span }
 import ./valley { Number, Valley }
 import ./wall { Millions }
 
-// A design that lights a valley all day, and its price. Only `Win.of` makes one.
-pub check Win { pub number: Number, pub design: Design, pub cost: Millions }
+// A design that lights a valley all day or all week, and its price. Only `Win.of` makes one.
+pub check Win { pub number: Number, pub span: Span, pub design: Design, pub cost: Millions }
 
-pub fn Win.of(valley: Valley, design: Design) -> Win? {
-  claim (result is not none)
-    == (valley.build(design).verdict() is :ready(scheme)
-      and scheme.plant.run(valley.benchmark.peak).lights_out == 24 * 60)
+pub fn Win.of(valley: Valley, span: Span, design: Design) -> Win? {
+  spec peak = valley.benchmark.peak
+  claim if span == :day {
+    (result is not none)
+      == (valley.build(design).verdict() is :ready(scheme)
+        and scheme.plant.run(peak).lights_out == 24 * 60)
+  }
+
+  claim if span == :week {
+    (result is not none)
+      == (valley.build(design).verdict() is :ready(scheme)
+        and run_days(scheme.plant, peak, Span.week.winds(valley.number)).days
+            .count(day => day.lights_out == 24 * 60)
+          == 7)
+  }
 
   claim if result is some(win) {
-    win.number == valley.number and win.design == design and win.cost == valley.build(design).cost()
+    win.number == valley.number
+      and win.span == span
+      and win.design == design
+      and win.cost == valley.build(design).cost()
   }
 
   works = valley.build(design)
   :ready(scheme) = works.verdict() else return none
-  if not scheme.plant.run(valley.benchmark.peak).is_won() { return none }
-  Win { number: valley.number, design, cost: works.cost() }
+  if not run_days(scheme.plant, valley.benchmark.peak, span.winds(valley.number)).is_won() {
+    return none
+  }
+
+  Win { number: valley.number, span, design, cost: works.cost() }
 }
 
 // An older save may have a best price without its design.

@@ -49,7 +49,7 @@ pub fn demand(peak: Megawatts, minute: Int) -> Megawatts {
 
 pub fn megawatt_hours_until(peak: Megawatts, until: Int) -> Int {
   var total = 0
-  for minute in 0..until { total += demand(peak, minute) }
+  for minute in 0..until { total += demand(peak, minute % midnight) }
 
   total / 60
 }

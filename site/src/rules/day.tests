@@ -9,6 +9,7 @@ fn shallow_plant(upper: Int, lower: Int) -> Plant {
 }
 
 expect megawatt_hours_until(100, midnight) == 1200
+expect megawatt_hours_until(170, 7 * midnight) == 14_245
 expect megawatt_hours_until(100, 7 * 60 + 30) == 45 + 35
 
 // The day's claims take the demand as they find it.

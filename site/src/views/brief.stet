@@ -5,27 +5,43 @@ import /site/src/words
 
 pub view Brief() {
   live cost = game.works.cost()
-  live budget = game.valley.benchmark.budget()
-  live best = progress.best_cost(game.valley.number)
-  live stars = @best.map(price => game.valley.stars_for(:day, price)) else 0
+  live budget = game.benchmark?.budget()
+  live best = progress.best_cost(game.valley.number, game.span)
+  live stars = @best.map(price => game.valley.stars_for(game.span, price)) else 0
 
   <section class="brief">
-    <h2>"Light {game.valley.town().name} for a day"</h2>
+    <h2>"Light {game.valley.town().name} for a {game.span.name}"</h2>
     <p>
-      "Wind pumps water uphill until dawn. Then the town lives on what falls back, and needs "
+      match game.span {
+        :day => "Wind pumps water uphill until dawn. Then the town lives on what falls back, and needs "
+        :week => "Some nights have little wind, so the lakes must store more than a day's water. The town needs "
+      }
       "{game.valley.benchmark.peak} MW by supper."
     </p>
     <ul>
-      <Goal is_met={@stars >= 1}>"Keep the lights on until midnight"</Goal>
-      <Goal is_met={@stars >= 2}>"Do it within the {words.money(@budget)} budget"</Goal>
-      <Goal is_met={@stars >= 3}>
-        "Beat the surveyor's {words.money(game.valley.benchmark.cost)}"
+      <Goal is_met={@stars >= 1}>
+        if game.span == :day {
+          "Keep the lights on until midnight"
+        } else {
+          "Keep the lights on for all seven days"
+        }
       </Goal>
+      if game.benchmark is some(benchmark) {
+        <Goal is_met={@stars >= 2}>
+          "Do it within the {words.money(benchmark.budget())} budget"
+        </Goal>
+        <Goal is_met={@stars >= 3}>"Beat the surveyor's {words.money(benchmark.cost)}"</Goal>
+      } else {
+        <Goal is_met={@stars >= 2}>"Do it at any price: there's no budget"</Goal>
+        <Goal is_met={@stars >= 3}>"Succeed where the surveyor gave up"</Goal>
+      }
     </ul>
-    <div class="total" class.over={@cost > @budget}>
+    <div class="total" class.over={@budget is some(budget) and @cost > budget}>
       <span>"Your design"</span>
       <strong>{words.money(@cost)}</strong>
-      <progress aria-label="Budget spent" max={@budget} value={min(@cost, @budget)}></progress>
+      if @budget is some(budget) {
+        <progress aria-label="Budget spent" max={budget} value={min(@cost, budget)}></progress>
+      }
     </div>
     if @best is some(best) {
       <div class="best">

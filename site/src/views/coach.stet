@@ -7,12 +7,12 @@ import /site/src/words
 
 live advice = match (game.verdict, playback.outcome, playback.minute) {
   (:ready(scheme), some(run), some(minute)) =>
-    comment(game.valley, :day, game.works, scheme, run, minute)
+    comment(game.valley, game.span, game.works, scheme, run, minute)
   (:holds_nothing(part), _, _) if game.drag?.part == part =>
     words.tip("Keep going", "Cross the stream, and climb the hillside beyond it.")
   (:tunnel_misses(_), _, _) if game.drag?.part == :tunnel =>
     words.tip("Keep going", "The tunnel needs one end in each lake.")
-  else => words.advice(game.valley, game.works, game.verdict)
+  else => words.advice(game.valley, game.span, game.works, game.verdict)
 }
 
 pub view Coach() {

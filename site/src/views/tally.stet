@@ -4,10 +4,14 @@ import /site/src/words
 
 pub view Tally() {
   live cost = game.works.cost()
-  live budget = game.valley.benchmark.budget()
+  live budget = game.benchmark?.budget()
 
-  <p class="tally" class.over={@cost > @budget}>
+  <p class="tally" class.over={@budget is some(budget) and @cost > budget}>
     <span>"Your design " <strong>{words.money(@cost)}</strong></span>
-    <span>"Budget " <b>{words.money(@budget)}</b></span>
+    if @budget is some(budget) {
+      <span>"Budget " <b>{words.money(budget)}</b></span>
+    } else {
+      <span>"No budget: the surveyor gave up"</span>
+    }
   </p>
 }

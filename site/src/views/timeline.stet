@@ -1,4 +1,4 @@
-// The day from midnight to midnight, with its controls.
+// The day or the week from end to end, with its controls.
 import icons { Icon }
 import /site/src/game
 import /site/src/playback
@@ -9,8 +9,8 @@ import /site/src/words
 // The chart's units are minutes across, and percent of the town's peak upward.
 const chart_height = 100
 
-// How much of the day has been revealed.
-live known_until = playback.minute else (if playback.has_forecast { midnight } else { 0 })
+// How much of the run has been revealed.
+live known_until = playback.minute else (if playback.has_forecast { playback.end } else { 0 })
 
 pub view Timeline() {
   <section class="timeline">
@@ -20,7 +20,11 @@ pub view Timeline() {
           <Icon name={icons.pause}/>"Pause"
         } else {
           <Icon name={icons.play}/>
-          if (playback.minute else midnight) < midnight { "Resume" } else { "Run the day" }
+          if (playback.minute else playback.end) < playback.end {
+            "Resume"
+          } else {
+            "Run the {game.span.name}"
+          }
         }
       </button>
       <Reading/>
@@ -30,10 +34,10 @@ pub view Timeline() {
       <div class="legend"><span>"— Stored"</span><span>"▮ Demand"</span></div>
       <input
         type="range"
-        aria-label="Time of day"
-        aria-valuetext={words.clock(playback.minute else 0)}
+        aria-label="Time of {game.span.name}"
+        aria-valuetext={words.time_in(game.span, playback.minute else 0)}
         min="0"
-        max={midnight}
+        max={playback.end}
         disabled={playback.outcome is none}
         value={playback.minute else 0}
         on.input={playback.seek(value)}
@@ -47,17 +51,17 @@ pub view Timeline() {
 
 view Reading() {
   peak = game.valley.benchmark.peak
-  needed = megawatt_hours_until(peak, midnight).with_commas()
+  needed = megawatt_hours_until(peak, playback.end).with_commas()
 
   <p class="reading">
     if playback.outcome is some(run) and (playback.has_forecast or playback.minute is not none) {
       <strong>
         if playback.minute is some(minute) {
-          {words.clock(minute)}
+          {words.time_in(game.span, minute)}
         } else if run.first_blackout() is some(blackout) {
-          "Forecast: out at {words.clock(blackout)}"
+          "Forecast: out {words.when(game.span, blackout)}"
         } else {
-          "Forecast: lit all day"
+          "Forecast: lit all {game.span.name}"
         }
       </strong>
       <span>"{run.megawatt_hours(peak, @known_until).with_commas()} of {needed} MWh"</span>
@@ -68,9 +72,9 @@ view Reading() {
 }
 
 view Chart() {
-  <svg viewBox="0 0 {midnight} {chart_height}" preserveAspectRatio="none" aria-hidden="true">
+  <svg viewBox="0 0 {playback.end} {chart_height}" preserveAspectRatio="none" aria-hidden="true">
     <rect class="night" width={dawn - 4} height={chart_height}/>
-    <g class="wanted"><Bars from={dawn} until={midnight}/></g>
+    <g class="wanted"><Bars from={0} until={playback.end}/></g>
     if playback.outcome is some(run) {
       for index, day in run.days key index {
         (start, lights_out) = (index * midnight, index * midnight + day.lights_out)

@@ -4,6 +4,7 @@ small { margin-right: 4px; color: var(--muted-foreground); font-weight: 400 }
 .tools { display: flex; justify-content: space-between }
 
 @media (width < 640px) {
-  nav, .tools { width: 100% }
+  nav { flex: 1 }
+  .tools { width: 100% }
   .tools button { gap: 4px; padding-inline: 6px }
 }

@@ -3,6 +3,7 @@ import /site/src/game
 import /site/src/hints
 import /site/src/rules/design { Design }
 import /site/src/rules/settlement { valley_name }
+import /site/src/rules/span { Span }
 import /site/src/rules/valley { last_valley }
 import ./help { Help }
 
@@ -28,6 +29,14 @@ pub view ValleyPicker() {
   </nav>
 }
 
+pub view SpanSwitch() {
+  <div class="segmented" role="group" aria-label="How long to light the town for">
+    for span in Span.all {
+      <button aria-pressed={span == game.span} on.click={game.switch_to(span)}>{span.label}</button>
+    }
+  </div>
+}
+
 pub view Toolbar() {
   var shows_help = false
 
@@ -41,7 +50,12 @@ pub view Toolbar() {
     <button class="ghost" disabled={game.draft == Design {}} on.click={game.clear()}>
       <Icon name={icons.eraser}/>"Clear"
     </button>
-    <button class="ghost" aria-pressed={hints.are_on} on.click={hints.toggle()}>
+    <button
+      class="ghost"
+      disabled={game.benchmark is none}
+      aria-pressed={hints.are_on}
+      on.click={hints.toggle()}
+    >
       <Icon name={icons.binoculars}/>"Hints"
     </button>
     <button class="ghost" on.click={@shows_help = true}>

@@ -1,0 +1,285 @@
+// The week, as a player meets it.
+import test_tabs { BrowserTab, css, wait }
+import ./player { advice, draw, draw_scheme, open_game, total }
+import ./rules/design { Line }
+import ./rules/gorge { line }
+import ./rules/run { at }
+
+with test_tabs
+
+const bring_back = "Bring back best"
+
+pub fn seek(tab: BrowserTab, time: Int) { tab.type("Time of week", "{time}") }
+
+pub fn finish_week(tab: BrowserTab) { seek(tab, at(7, 0)) }
+
+fn finish_day(tab: BrowserTab) { tab.type("Time of day", "1440") }
+
+fn reading(tab: BrowserTab) -> List<Text> { tab.texts(css(".reading > *")) }
+
+fn upper(tab: BrowserTab) -> Text { tab.texts(css(".amount b"))[0] }
+
+fn says(tab: BrowserTab, words: Str) -> Bool { tab.has_text(css(".coach"), words) }
+
+// The stars, and the line that gives the best price.
+fn record(tab: BrowserTab) -> (Int, Text) {
+  (tab.count(css(".met")), tab.texts(css(".brief small")).join(""))
+}
+
+fn is_on(tab: BrowserTab, span: Str) -> Bool { tab.attribute(span, "aria-pressed") == "true" }
+
+pub fn build(tab: BrowserTab, dam_a: (Line, Int), dam_b: (Line, Int), tunnel: Line) {
+  for (name, (path, height)) in [("Dam A", dam_a), ("Dam B", dam_b)] {
+    tab.click("Draw {name}")
+    draw(tab, path)
+    tab.type("Height of {name}", "{height}")
+  }
+
+  tab.click("Draw Tunnel")
+  draw(tab, tunnel)
+}
+
+// This costs $168M in valley 1, and wins the day but not the week.
+pub fn build_scheme(tab: BrowserTab) {
+  draw_scheme(tab)
+  tab.type("Height of Dam B", "37")
+}
+
+// This costs $180M in valley 1, and wins the week.
+fn build_winner(tab: BrowserTab) {
+  build(tab, (line(66, 27, 72, 27), 58), (line(57, 64, 64, 64), 41), line(69, 26, 60, 65))
+}
+
+test "a link opens the week, which lasts through other valleys and reloads, and so does the day" {
+  set_time_limit(120s)
+  tab = open_game("/?valley=1&run=week")
+  expect is_on(tab, "Week") and reading(tab) == ["14,245 MWh needed"]
+  tab.click("Next valley")
+  wait(1s)
+  tab.reload()
+  expect is_on(tab, "Week") and reading(tab) == ["30,240 MWh needed"]
+  expect tab.address().ends_with("?valley=2&run=week")
+  expect is_on(open_game("/?valley=2"), "Day") and is_on(open_game("/"), "Day")
+
+  tab.click("Day")
+  expect tab.address().ends_with("?valley=2") and tab.is_focused("Day")
+  tab.reload()
+  expect is_on(tab, "Day") and reading(tab) == ["4,320 MWh needed"]
+}
+
+test "the day's winner loses the week, and switching is no step for Undo" {
+  set_time_limit(240s)
+  tab = open_game()
+  build_scheme(tab)
+  finish_day(tab)
+  expect record(tab) == (3, "Best so far: $168M")
+  tab.click("Week")
+  expect total(tab) == "$168M" and record(tab) == (0, "") and reading(tab) == ["14,245 MWh needed"]
+  for (time, clock, units) in [
+    (at(0, 6), "Monday 06:00", "6,149,500"),
+    (at(1, 0), "Tuesday 00:00", "1,209,928"),
+    (at(2, 6), "Wednesday 06:00", "3,247,806"),
+    (at(2, 17, 43), "Wednesday 17:43", "6,002"),
+    (at(3, 0), "Thursday 00:00", "6,002"),
+    (at(3, 6), "Thursday 06:00", "6,149,500"),
+  ] {
+    seek(tab, time)
+    expect reading(tab)[0] == clock and upper(tab) == "{units} m³"
+    expect tab.texts(css(".amount b"))[2] == "6,149,500 m³"
+  }
+
+  expect advice(tab) == "The lights are on"
+  finish_week(tab)
+  expect reading(tab) == ["Sunday 24:00", "12,882 of 14,245 MWh"] and record(tab) == (0, "")
+  expect advice(tab) == "Lit for 114 h 56 min of 126 h"
+  expect says(tab, "on Wednesday at 17:43. The pumps drained the lower lake")
+
+  tab.type("Height of Dam B", "57")
+  expect reading(tab)[0] == "Forecast: out on Wednesday at 16:29"
+  finish_week(tab)
+  expect advice(tab) == "Lit for 112 h 7 min of 126 h" and says(tab, "The upper lake was full")
+  tab.click("Day")
+  expect reading(tab)[0] == "Forecast: lit all day"
+  tab.click("Undo")
+  expect tab.value("Height of Dam B") == "37"
+}
+
+test "a week plays in half a minute, can be paused, and is stopped by the switch" {
+  set_time_limit(240s)
+  tab = open_game("/?run=week")
+  tab.set_frame_rate(2)
+  build_winner(tab)
+  tab.click("Run the week")
+  wait(10s)
+  tab.click("Pause")
+  paused = reading(tab)
+  expect paused[0].starts_with("Wednesday")
+  wait(3s)
+  expect reading(tab) == paused
+  tab.click("Resume")
+  tab.click("Week")
+  wait(19s)
+  expect reading(tab)[0].starts_with("Sunday") and record(tab) == (0, "")
+  wait(3s)
+  expect advice(tab) == "★★ The lights stayed on for all 126 hours"
+
+  tab.click("Run the week")
+  wait(6s)
+  tab.click("Day")
+  wait(20s)
+  expect advice(tab) == "Ready to run" and record(tab) == (0, "")
+  expect reading(tab) == ["2,035 MWh needed"]
+}
+
+test "a week is won at its last minute, and it and the day each keep their own best" {
+  set_time_limit(240s)
+  tab = open_game()
+  build_scheme(tab)
+  finish_day(tab)
+  tab.click("Week")
+  tab.click("Clear")
+  build_winner(tab)
+  seek(tab, at(6, 23, 59))
+  expect total(tab) == "$180M" and record(tab) == (0, "")
+  finish_week(tab)
+  expect upper(tab) == "3,623,278 m³" and record(tab) == (2, "Best so far: $180M")
+
+  for (dam_a, dam_b, price, blame) in [
+    (58, 40, "$179M", "on Wednesday at 22:13. The pumps drained the lower lake"),
+    (57, 41, "$178M", "on Wednesday at 23:22. The upper lake was full"),
+  ] {
+    tab.type("Height of Dam A", "{dam_a}")
+    tab.type("Height of Dam B", "{dam_b}")
+    finish_week(tab)
+    expect total(tab) == price and says(tab, blame) and record(tab) == (2, "Best so far: $180M")
+  }
+
+  tab.click("Clear")
+  tab.reload()
+  for (span, price) in [("Week", "$180M"), ("Day", "$168M")] {
+    tab.click(span)
+    tab.click(bring_back)
+    expect total(tab) == price and not tab.is_visible(bring_back)
+  }
+}
+
+test "nothing is lifted on a night with no wind" {
+  set_time_limit(120s)
+  tab = open_game("/?valley=6&run=week")
+  build(tab, (line(52, 8, 55, 5), 30), (line(43, 59, 43, 62), 50), line(54, 7, 44, 60))
+  for time in [at(3, 0), at(3, 3), at(3, 5, 59), at(3, 6)] {
+    seek(tab, time)
+    expect upper(tab) == "846,534 m³"
+    expect (advice(tab) == "There's no wind tonight") == (time < at(3, 6))
+  }
+
+  finish_week(tab)
+  expect total(tab) == "$156M" and advice(tab) == "Lit for 110 h 30 min of 126 h"
+  expect says(tab, "on Thursday at 08:30. The pumps drained the lower lake on Wednesday.")
+}
+
+test "tabs share a design and its wins, but not the choice of day or week" {
+  set_time_limit(120s)
+  (first, second) = (open_game("/?valley=6&run=week"), open_game("/?valley=6"))
+  build(first, (line(101, 26, 105, 30), 76), (line(106, 52, 106, 66), 21), line(103, 27, 107, 63))
+  seek(first, at(4, 0))
+  expect upper(first) == "618,534 m³"
+  finish_week(first)
+  expect upper(first) == "7,015,601 m³" and record(first) == (1, "Best so far: $204M")
+  expect total(second) == "$204M" and is_on(second, "Day") and record(second) == (0, "")
+  finish_day(second)
+  expect record(second) == (1, "Best so far: $204M")
+  second.click("Week")
+  expect record(second) == record(first) and reading(first)[0] == "Sunday 24:00"
+}
+
+const scheme_json = `{"dam_a":{"line":{"from":{"x":67,"y":25},"to":{"x":71,"y":29}},"height":51},`
+  + `"dam_b":{"line":{"from":{"x":57,"y":64},"to":{"x":64,"y":64}},"height":37},`
+  + `"tunnel":{"from":{"x":70,"y":24},"to":{"x":60,"y":68}}}`
+
+// A save from before there were weeks.
+const day_save = `{"last_opened":1,"attempts":[[1,{"design":{},"best_cost":168,"best_design":`
+  + scheme_json
+  + `}]]}`
+
+test "an old save keeps its day, and an old tab that saves over it leaves the week's win alone" {
+  set_time_limit(120s)
+  tab = open_game()
+  tab.store(:local, "two-lakes", day_save)
+  tab.reload()
+  expect record(tab) == (3, "Best so far: $168M")
+  tab.click(bring_back)
+  expect total(tab) == "$168M"
+  tab.click("Week")
+  expect record(tab) == (0, "")
+  tab.click("Clear")
+  build_winner(tab)
+  finish_week(tab)
+  for is_saved_over in [false, true] {
+    if is_saved_over { tab.store(:local, "two-lakes", day_save) }
+    tab.reload()
+    expect record(tab) == (2, "Best so far: $180M")
+    tab.click("Day")
+    expect record(tab) == (3, "Best so far: $168M")
+    tab.click("Week")
+  }
+}
+
+test "a tab that slept through a week's win shows it on waking, and a dearer win doesn't replace it" {
+  set_time_limit(120s)
+  tab = open_game("/?run=week")
+  build_winner(tab)
+  finish_week(tab)
+  with_winner = tab.stored(:local, "two-lakes-weeks")
+  tab.store(:local, "two-lakes-weeks", none)
+  expect record(tab) == (0, "")
+  tab.hide()
+  tab.store(:local, "two-lakes-weeks", with_winner, is_heard: false)
+  tab.show()
+  expect record(tab) == (2, "Best so far: $180M")
+  tab.type("Height of Dam A", "60")
+  finish_week(tab)
+  expect advice(tab).starts_with("★") and record(tab) == (2, "Best so far: $180M")
+}
+
+fn goals(tab: BrowserTab) -> Text { tab.texts(css(".brief li")).join(" ") }
+
+test "the week has its own surveyor, whose hints earn two stars and have no slack" {
+  set_time_limit(120s)
+  tab = open_game("/?valley=1&run=week")
+  expect goals(tab).contains("$223M budget") and goals(tab).ends_with("surveyor's $178M")
+  expect tab.count(css(".hint")) == 2
+  build(tab, (line(66, 27, 72, 27), 58), (line(58, 64, 63, 64), 41), line(69, 26, 60, 65))
+  expect tab.count(css(".hint")) == 0
+  expect tab.texts(css(".surveyor"))
+    == [58, 41].map(height => "The surveyor's dam here is {height} m tall.")
+  finish_week(tab)
+  expect advice(tab) == "★★ The lights stayed on for all 126 hours"
+  expect record(tab) == (2, "Best so far: $178M")
+  for (dam, height) in [("Height of Dam A", 58), ("Height of Dam B", 41)] {
+    tab.type(dam, "{height - 1}")
+    expect reading(tab)[0].starts_with("Forecast: out on")
+    tab.type(dam, "{height}")
+    expect reading(tab)[0] == "Forecast: lit all week"
+  }
+
+  tab.click("Day")
+  expect goals(tab).contains("$219M budget") and goals(tab).ends_with("surveyor's $175M")
+  expect tab.texts(css(".surveyor"))
+    == [50, 50].map(height => "The surveyor's dam here is {height} m tall.")
+}
+
+test "a week that the surveyor gave up on says so, and has no budget or hints" {
+  set_time_limit(120s)
+  tab = open_game("/?valley=11")
+  tab.resize(390, 800)
+  tab.click("Hints")
+  expect tab.count(css(".hint")) == 2 and tab.count(css("progress")) == 1
+  tab.click("Week")
+  expect goals(tab).contains("the surveyor gave up") and not goals(tab).contains("$")
+  expect tab.texts(css(".tally span")) == ["Your design $0M", "No budget: the surveyor gave up"]
+  expect tab.count(css(".hint")) == 0 and tab.is_disabled("Hints")
+  expect tab.count(css("progress")) == 0 and not tab.overflows_horizontally(css("html"))
+  tab.click("Day")
+  expect tab.count(css(".hint")) == 2
+}
