@@ -30,7 +30,7 @@ body { background: var(--night) }
   grid-column: 1 / -1;
   display: flex;
   flex-wrap: wrap;
-  gap: 4px 20px;
+  gap: 4px 8px;
   align-items: center;
   min-height: 60px;
 }

@@ -37,12 +37,12 @@ pub fn comment(
     )
   }
 
-  (when, lit) = (words.when(span, blackout), words.duration(run.minutes_lit()))
+  lit = words.duration(run.minutes_lit())
   mend = remedy(span, works, scheme, run.cause(scheme.plant, blackout))
   if span == :day {
-    problem("Lights out {when}, after {lit}", mend)
+    problem("Lights out {words.when(span, blackout)}, after {lit}", mend)
   } else if time == run.end() {
-    problem("Lit for {lit} of {hours} h", "First out {when}. {mend}")
+    problem("Lit {lit} of {hours} h, first out {words.time_in(span, blackout)}", mend)
   } else {
     problem(
       "Lights out {words.when(span, index * midnight + day.lights_out)}",
@@ -91,7 +91,7 @@ fn remedy(span: Span, works: Works, scheme: Scheme, cause: Cause) -> Text {
       "The lakes came too near to one level. Find two that are further apart in height."
     (:full_upper(_), :day) => "The upper lake gave too little. {upper}, {other_ways}."
     (:full_upper(index), :week) =>
-      "The upper lake was full on {weekdays[index]}, and gave too little. {upper}, {other_ways}."
+      "The upper lake was full on {weekdays[index]}. {upper}, {other_ways}."
     (:drained_lower(_), :day) => "The pumps drained the lower lake. {lower}, {other_ways}."
     (:drained_lower(index), :week) =>
       "The pumps drained the lower lake on {weekdays[index]}. {lower}, {other_ways}."

@@ -19,11 +19,11 @@ test "the advice follows a week through its blackouts, and ends with the first o
   expect said(1, design, at(3, 6)).starts_with("The lights are on")
   expect said(1, design, at(4, 23, 59)).starts_with("Lights out on Friday at 23:17")
   expect said(1, design, at(7, 0))
-    == "Lit for 114 h 56 min of 126 h / First out on Wednesday at 17:43. The pumps drained the lower"
-      + " lake on Tuesday. Raise Dam B, put the tunnel in deeper water, or find a bigger drop."
+    == "Lit 114 h 56 min of 126 h, first out Wednesday 17:43 / The pumps drained the lower lake on"
+      + " Tuesday. Raise Dam B, put the tunnel in deeper water, or find a bigger drop."
   expect said(1, scheme(57), at(7, 0))
-    == "Lit for 112 h 7 min of 126 h / First out on Wednesday at 16:29. The upper lake was full on"
-      + " Tuesday, and gave too little. Raise Dam A, put the tunnel in deeper water, or find a bigger drop."
+    == "Lit 112 h 7 min of 126 h, first out Wednesday 16:29 / The upper lake was full on Tuesday."
+      + " Raise Dam A, put the tunnel in deeper water, or find a bigger drop."
 }
 
 test "a night with no wind says so, and its blackout is blamed on the night before" {
@@ -31,7 +31,7 @@ test "a night with no wind says so, and its blackout is blamed on the night befo
   expect said(6, design, at(3, 0)).starts_with("There's no wind tonight")
   expect said(6, design, at(3, 5, 59)).starts_with("There's no wind tonight")
   expect said(6, design, at(7, 0))
-    .contains("First out on Thursday at 08:30. The pumps drained the lower lake on Wednesday.")
+    .contains("first out Thursday 08:30 / The pumps drained the lower lake on Wednesday.")
 }
 
 test "a week that's won is judged by the week's price, if the surveyor has one" {

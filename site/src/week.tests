@@ -91,13 +91,14 @@ test "the day's winner loses the week, and switching is no step for Undo" {
   expect advice(tab) == "The lights are on"
   finish_week(tab)
   expect reading(tab) == ["Sunday 24:00", "12,882 of 14,245 MWh"] and record(tab) == (0, "")
-  expect advice(tab) == "Lit for 114 h 56 min of 126 h"
-  expect says(tab, "on Wednesday at 17:43. The pumps drained the lower lake")
+  expect advice(tab) == "Lit 114 h 56 min of 126 h, first out Wednesday 17:43"
+  expect says(tab, "The pumps drained the lower lake")
 
   tab.type("Height of Dam B", "57")
   expect reading(tab)[0] == "Forecast: out on Wednesday at 16:29"
   finish_week(tab)
-  expect advice(tab) == "Lit for 112 h 7 min of 126 h" and says(tab, "The upper lake was full")
+  expect advice(tab) == "Lit 112 h 7 min of 126 h, first out Wednesday 16:29"
+    and says(tab, "The upper lake was full")
   tab.click("Day")
   expect reading(tab)[0] == "Forecast: lit all day"
   tab.click("Undo")
@@ -144,14 +145,15 @@ test "a week is won at its last minute, and it and the day each keep their own b
   finish_week(tab)
   expect upper(tab) == "3,623,278 m³" and record(tab) == (2, "Best so far: $180M")
 
-  for (dam_a, dam_b, price, blame) in [
-    (58, 40, "$179M", "on Wednesday at 22:13. The pumps drained the lower lake"),
-    (57, 41, "$178M", "on Wednesday at 23:22. The upper lake was full"),
+  for (dam_a, dam_b, price, out, blame) in [
+    (58, 40, "$179M", "Wednesday 22:13", "The pumps drained the lower lake"),
+    (57, 41, "$178M", "Wednesday 23:22", "The upper lake was full"),
   ] {
     tab.type("Height of Dam A", "{dam_a}")
     tab.type("Height of Dam B", "{dam_b}")
     finish_week(tab)
-    expect total(tab) == price and says(tab, blame) and record(tab) == (2, "Best so far: $180M")
+    expect total(tab) == price and advice(tab).ends_with(out) and says(tab, blame)
+    expect record(tab) == (2, "Best so far: $180M")
   }
 
   tab.click("Clear")
@@ -174,8 +176,9 @@ test "nothing is lifted on a night with no wind" {
   }
 
   finish_week(tab)
-  expect total(tab) == "$156M" and advice(tab) == "Lit for 110 h 30 min of 126 h"
-  expect says(tab, "on Thursday at 08:30. The pumps drained the lower lake on Wednesday.")
+  expect total(tab) == "$156M"
+    and advice(tab) == "Lit 110 h 30 min of 126 h, first out Thursday 08:30"
+  expect says(tab, "The pumps drained the lower lake on Wednesday.")
 }
 
 test "tabs share a design and its wins, but not the choice of day or week" {

@@ -22,3 +22,7 @@ strong { color: var(--tone); font-size: 15.5px }
   strong { font-size: 14px }
   .sign { display: none }
 }
+
+@media (width < 390px) {
+  .week p, .week strong { font-size: 12px; line-height: 1.2 }
+}

@@ -16,7 +16,7 @@ live advice = match (game.verdict, playback.outcome, playback.minute) {
 }
 
 pub view Coach() {
-  <div class="coach tone-{@advice.tone.name}">
+  <div class="coach tone-{@advice.tone.name}" class.week={game.span == :week}>
     <span class="sign">
       match @advice.tone {
         :plain => <Icon name={icons.pencil_line}/>

@@ -35,6 +35,8 @@ input:disabled { cursor: default }
 .wanted { fill: var(--line) }
 .lit { fill: var(--lamp) }
 .unlit { fill: #8c3640 }
+.wind { fill: #35826d; color: #7fd6bc }
+.blackout { fill: rgb(255 90 100 / 0.3); color: var(--alarm) }
 .stored { fill: none; stroke: #3fa7e6; stroke-width: 2.5 }
 .now { stroke: white; stroke-width: 2 }
 
@@ -50,6 +52,15 @@ input:disabled { cursor: default }
 .legend { position: absolute; right: 0; bottom: 2px; display: flex; gap: 1em; color: var(--lamp); font-size: 11px }
 .legend :first-child { color: var(--water) }
 
+.week rect { shape-rendering: crispEdges }
+.week .wanted { fill: #6b7686 }
+.week .unlit { fill: var(--alarm) }
+.week .hours { grid-template-columns: repeat(7, minmax(0, 1fr)); white-space: nowrap }
+.week b { font-weight: 400 }
+
+/* A forecast may take two lines, and mustn't move a slider from under the pointer when it does. */
+.week .reading { align-content: center; height: 56px }
+
 /* There's no room for the legend beside the hours, so the chart gives up some of its height. */
 @container (width < 780px) {
   .chart { margin-top: 10px }
@@ -57,9 +68,22 @@ input:disabled { cursor: default }
   .legend { inset: -18px auto auto 0 }
 }
 
+/* A week's names never leave room for it. */
+@media (width >= 640px) {
+  .week .chart { margin-top: 10px }
+  .week svg { height: 66px }
+  .week .legend { inset: -18px auto auto 0 }
+}
+
 @media (width < 640px) {
   .timeline { grid-template-columns: minmax(0, 1fr) }
   .controls { grid-template-columns: 1fr 1fr; align-items: center }
   .chart { margin-top: 14px }
+  .week .hours { font-size: 11px }
   svg { height: 76px }
+}
+
+@media (width < 390px) {
+  .week .hours { font-size: 10px }
+  .week .reading, .week .reading span { font-size: 11.5px }
 }

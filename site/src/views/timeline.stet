@@ -4,16 +4,19 @@ import /site/src/game
 import /site/src/playback
 import /site/src/rules/day { dawn, demand, megawatt_hours_until, midnight }
 import /site/src/rules/run { Run }
+import /site/src/rules/span { strongest_wind }
 import /site/src/words
 
-// The chart's units are minutes across, and percent of the town's peak upward.
-const chart_height = 100
+// The chart's units are minutes across, and percent of the town's peak upward. A week shows its
+// wind on that scale too.
+const peak_height = 100
+live chart_height = if game.span == :day { peak_height } else { peak_height * strongest_wind }
 
 // How much of the run has been revealed.
 live known_until = playback.minute else (if playback.has_forecast { playback.end } else { 0 })
 
 pub view Timeline() {
-  <section class="timeline">
+  <section class="timeline" class.week={game.span == :week}>
     <div class="controls">
       <button class="primary" disabled={playback.outcome is none} on.click={playback.toggle()}>
         if playback.is_playing {
@@ -31,7 +34,14 @@ pub view Timeline() {
     </div>
     <div class="chart">
       <Chart/>
-      <div class="legend"><span>"— Stored"</span><span>"▮ Demand"</span></div>
+      <div class="legend">
+        <span>"— Stored"</span>
+        <span>"▮ Demand"</span>
+        if game.span == :week {
+          <span class="wind">"▮ Wind, × peak"</span>
+          <span class="blackout">"▮ Blackout"</span>
+        }
+      </div>
       <input
         type="range"
         aria-label="Time of {game.span.name}"
@@ -43,7 +53,13 @@ pub view Timeline() {
         on.input={playback.seek(value)}
       />
       <div class="hours">
-        <span>"Pumping"</span><span>"06:00"</span><span>"12:00"</span><span>"18:00"</span>
+        if game.span == :day {
+          <span>"Pumping"</span><span>"06:00"</span><span>"12:00"</span><span>"18:00"</span>
+        } else {
+          for index, wind in game.winds key index {
+            <span>"{words.weekdays[index].first_bytes(3)} " <b class="wind">"{wind}×"</b></span>
+          }
+        }
       </div>
     </div>
   </section>
@@ -72,39 +88,58 @@ view Reading() {
 }
 
 view Chart() {
-  <svg viewBox="0 0 {playback.end} {chart_height}" preserveAspectRatio="none" aria-hidden="true">
-    <rect class="night" width={dawn - 4} height={chart_height}/>
+  <svg viewBox="0 0 {playback.end} {@chart_height}" preserveAspectRatio="none" aria-hidden="true">
+    for index, wind in game.winds key index {
+      (x, height) = (index * midnight, wind * peak_height)
+      <rect class="night" x={x} width={dawn - 4} height={@chart_height}/>
+      if game.span == :week {
+        <rect class="wind" x={x} y={@chart_height - height} width={dawn - 4} height={height}/>
+      }
+    }
     <g class="wanted"><Bars from={0} until={playback.end}/></g>
     if playback.outcome is some(run) {
       for index, day in run.days key index {
         (start, lights_out) = (index * midnight, index * midnight + day.lights_out)
         <g class="lit"><Bars from={start} until={min(@known_until, lights_out)}/></g>
-        <g class="unlit"><Bars from={lights_out} until={min(@known_until, start + midnight)}/></g>
+        dark_until = min(@known_until, start + midnight)
+        if game.span == :week and lights_out < dark_until {
+          <rect
+            class="blackout"
+            x={lights_out}
+            width={dark_until - lights_out}
+            height={@chart_height}
+          />
+        }
+        <g class="unlit"><Bars from={lights_out} until={dark_until}/></g>
       }
-      <polyline class="stored" points={stored_points(run, @known_until)}/>
+      <polyline class="stored" points={stored_points(run, @known_until, @chart_height)}/>
     }
     if playback.minute is some(minute) {
-      <line class="now" x1={minute} x2={minute} y2={chart_height}/>
+      <line class="now" x1={minute} x2={minute} y2={@chart_height}/>
     }
   </svg>
 }
 
 // The town's demand in each hour between two times.
 view Bars(from: Int, until: Int) {
+  // A week's hours are too narrow to have gaps between them.
+  width = if game.span == :day { 56 } else { 60 }
+
   for hour in from / 60..until.ceil_div(60) {
-    (start, end) = (max(hour * 60, from), min(hour * 60 + 56, until))
+    (start, end) = (max(hour * 60, from), min(hour * 60 + width, until))
     if start >= end or start % midnight < dawn { continue }
-    height = demand(chart_height, start % midnight)
-    <rect x={start} y={chart_height - height} width={end - start} height={height}/>
+    height = demand(peak_height, start % midnight)
+    <rect x={start} y={@chart_height - height} width={end - start} height={height}/>
   }
 }
 
 // The water in the upper lake, scaled so that it peaks at the top of the chart.
-fn stored_points(run: Run, until: Int) -> Text {
+fn stored_points(run: Run, until: Int, height: Int) -> Text {
   most = F64(max(run.days.map(day => day.water[dawn].upper).max() else 0, 1))
   var points = ""
-  for minute in 0..=until by 5 {
-    points.add("{minute},{(98.0 - 96.0 * F64(run.water(minute).upper) / most).to_fixed(1)} ")
+  for time in 0..=until by if run.days.size == 1 { 5 } else { 15 } {
+    percent = 98.0 - 96.0 * F64(run.water(time).upper) / most
+    points.add("{time},{(percent * (F64(height) / 100.0)).to_fixed(1)} ")
   }
 
   points

@@ -4,7 +4,8 @@ small { margin-right: 4px; color: var(--muted-foreground); font-weight: 400 }
 .tools { display: flex; justify-content: space-between }
 
 @media (width < 640px) {
-  nav { flex: 1 }
+  nav { flex: 1; min-width: 180px }
+  nav span { min-width: 0; line-height: 16px }
   .tools { width: 100% }
   .tools button { gap: 4px; padding-inline: 6px }
 }
