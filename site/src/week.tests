@@ -275,14 +275,23 @@ test "the week has its own surveyor, whose hints earn two stars and have no slac
 test "a week that the surveyor gave up on says so, and has no budget or hints" {
   set_time_limit(120s)
   tab = open_game("/?valley=11")
-  tab.resize(390, 800)
+  tab.resize(320, 568)
   tab.click("Hints")
   expect tab.count(css(".hint")) == 2 and tab.count(css("progress")) == 1
   tab.click("Week")
   expect goals(tab).contains("the surveyor gave up") and not goals(tab).contains("$")
-  expect tab.texts(css(".tally span")) == ["Your design $0M", "No budget: the surveyor gave up"]
+  expect tab.texts(css(".tally span")) == ["Your design $0M", "The surveyor gave up"]
   expect tab.count(css(".hint")) == 0 and tab.is_disabled("Hints")
   expect tab.count(css("progress")) == 0 and not tab.overflows_horizontally(css("html"))
   tab.click("Day")
   expect tab.count(css(".hint")) == 2
+}
+
+test "random presses don't break a week that's under way" {
+  set_time_limit(120s)
+  tab = open_game("/?valley=1&run=week")
+  tab.set_frame_rate(2)
+  build_winner(tab)
+  seek(tab, at(5, 12))
+  tab.run_random_steps(25)
 }

@@ -24,6 +24,11 @@ pub view Help(on.close) {
         "It starts with the upper lake drained and the lower one full. Wind pumps until 06:00, and "
         "then the water has to last until midnight. Twice the drop needs half the water."
       </li>
+      <li>
+        <strong>"Then try the week. "</strong>
+        "Each day starts with the water that the last one left, and some nights have little wind or "
+        "none. One blackout loses the week, which has its own stars."
+      </li>
     </ol>
     <p class="muted">
       "With the map in focus, the arrow keys move, faster with Shift. Enter begins or ends a line, "

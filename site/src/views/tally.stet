@@ -11,7 +11,7 @@ pub view Tally() {
     if @budget is some(budget) {
       <span>"Budget " <b>{words.money(budget)}</b></span>
     } else {
-      <span>"No budget: the surveyor gave up"</span>
+      <span>"The surveyor gave up"</span>
     }
   </p>
 }
