@@ -1,7 +1,7 @@
 # Two Lakes and a Pipe
 
 A puzzle about pumped storage, drawn on a 2D canvas. Draw two dams and a tunnel on a mountain map,
-and keep a town's lights on for a day without flooding anyone.
+and keep a town's lights on for a day, or through a week of weather, without flooding anyone.
 
 It's written in Stet, whose pages are experimental, and it has only been tried in Chromium.
 
@@ -9,7 +9,7 @@ It's written in Stet, whose pages are experimental, and it has only been tried i
     stet test           # needs Node 22.15 or later, and Chromium
     stet test --scripts # also looks for the rings in screenshots, and needs Python 3
     stet prove
-    slow/atlas.sh       # checks all 999 valleys as JavaScript, in a minute or two
+    slow/atlas.sh       # checks all 999 valleys and their weeks as JavaScript, in a few minutes
 
 ## How to play
 
@@ -50,10 +50,12 @@ single day's is 3.
 - The week has its own stars, budget, best price, kept design and hints, under the day's rules. Its
   chart only forecasts once a week has been run to its end, and the day's once a day has.
 - The surveyor's design for the week has no slack: a meter off either dam brings a blackout. Where
-  the surveyor gave up, the week has no budget or hints, and any win earns three stars.
+  the surveyor gave up, the week has no budget or hints, and any win earns three stars. As in
+  the day, Hints leave out the tunnel, which joins the deep water just behind each dam.
 - The surveyor gave up on the week in 29 valleys: 11, 117, 121, 146, 186, 198, 209, 244, 297, 303,
   343, 351, 471, 515, 519, 543, 548, 585, 627, 651, 710, 737, 750, 791, 798, 803, 838, 931 and 963.
   Nobody has shown that those can be won.
+- A pixel of the week's chart is several minutes, and the arrow keys move the clock by one.
 
 ## The rules, and what's proved
 
@@ -65,7 +67,7 @@ is only tested.
 **A lake never stands above its lowest outlet, and that outlet is always marked.**
 - Proved: a full lake is in one piece, and exactly as high as an outlet on its shore. Water can run
   from there off the map without climbing above that level, and no way out is lower. A lake never
-  rises above that level during a day.
+  rises above that level during a day or a week.
 - Only tested: that the page draws the ring on that outlet, and the water where the rules put it.
   The rings are measured on lakes and ponds, on all four edges and through a running day, at a
   desktop's size and a phone's. They come after every label, so they're drawn on top.
@@ -78,10 +80,11 @@ is only tested.
 - Proved: that water is the water on the map. For each decimeter from the tunnel's mouth to the brim,
   a lake's table gives just what its cells gain, leaving out pools that are stranded behind a rise.
   Its level is read from that table, rounded down.
-- Proved: the upper lake starts with nothing. In each minute until dawn, the pumps lift all the units
-  that the wind pays for and no more, unless they run out of water or room. After dawn none goes up.
+- Proved: the upper lake starts a single day, or Monday, with nothing. In each minute until dawn,
+  the pumps lift all the units that the wind pays for and no more, unless they run out of water or
+  room. After dawn none goes up.
 - Proved: each lit minute lets fall the fewest units that pay for it. The lights only go out when
-  there's too little water or drop for another minute, and then nothing moves.
+  there's too little water or drop for another minute, and then nothing moves until midnight.
 - Proved: over the same drop, water gives back no more megawatts than lifted it.
 - A limit: only water has to be conserved, and energy isn't over a whole day. A minute's water is
   priced by the drop at the start of that minute. That's worth under 0.05% to the surveyor's designs,
@@ -89,6 +92,14 @@ is only tested.
   those that were tried lit the town for two hours.
 - Only tested: the figures that those sums use, which are a cell's area, a unit's energy, the drop,
   the losses, the wind and the town's demand.
+
+**Each day of a week starts with exactly the water that the day before left, and the town is only lit
+by water that the week's wind lifted.**
+- Proved: each later day starts with both lakes as they were at midnight, and keeps every rule above
+  under its own night's wind. So water only goes uphill before dawn, as that wind pays for it, and
+  every lit minute from dawn to midnight is paid for by water that falls.
+- Only tested: the table of winds, finding a time's day and minute, the hours lit, the megawatt-hours,
+  and what a blackout is blamed on.
 
 **A design fails if a full lake would cover any house.**
 - Proved: a design is refused for flooding exactly when water could stand on one of the valley's
@@ -101,24 +112,28 @@ is only tested.
   other, they're at least 10 m apart in height, and no house is flooded or built over.
 - Only tested: which lake counts as a dam's own until a tunnel joins two like that.
 
-**A kept design lights its valley all day, at exactly the "Best so far" price, and only a cheaper win
-replaces it.** A win counts once its day has been run to midnight. An older save may have a price and
-no design, which the next win at that price or less supplies.
-- Proved: a design counts as a win exactly when its day is lit until midnight, and at its own price.
-  That's checked on every call, by running the day again.
+**A kept design lights its valley all day, or all week, at exactly the "Best so far" price, and only a
+cheaper win replaces it.** A win counts only for the day or the week that was run to its end. An older
+save may have a price and no design, which the next win at that price or less supplies.
+- Proved: a design counts as a win exactly when its day, or each of its week's seven days, is lit
+  until midnight, and at its own price. That's checked on every call, by running it again.
 - Proved: a win's design and price are kept together or not at all, and it's only passed over for a
   lower price, or for a design that's kept at the same one. No change to a valley's record raises its
   best price, or replaces its kept design without lowering that price.
-- Only tested: that the page files each win under its own valley, that the record outlasts reloads,
-  other valleys and other tabs, and the button.
+- Only tested: that the page files each win under its own valley and its day or week, that the record
+  outlasts reloads, other valleys and other tabs, and the button.
 - Limits: a design that's read from a save isn't run again, so one that was edited by hand is
   trusted. A tab that's still running a release from before designs were kept drops them when it
-  saves, and leaves their prices.
+  saves, and leaves their prices. The weeks' wins are saved apart, where no older release touches them.
+
+**The surveyor's design lights all seven days, at exactly its shown price.**
+- Only tested, but in all 970 valleys that have one: it wins at that price, and has a blackout with a
+  meter off either dam.
 
 **A valley never changes,** and nor does a design's price or its day. So a save needn't record which
 ground it was made on.
 - Only tested: site/src/rules/atlas.csv pins the ground, houses and targets of all 999, and the
-  surveyor's design wins in each.
+  surveyor's design wins in each. The weeks' designs and prices are in weeks.csv beside it.
 
 The look of the terrain, the prices, the stars, trimming, saving and everything on the screen are
 only tested. A valley is kept only if the surveyor finds a design that works there, which is checked
@@ -131,7 +146,7 @@ each time one is made.
 - A dam is 5 to 120 m tall. It costs $10,000 a meter for its footing and $250 for each cubic meter
   of wall, and it can't run through a house. A tunnel costs $40,000 a meter, along and down.
 - Each way, the machines lose 10% of the energy, and the tunnel 1% for each kilometer. The turbines
-  need a drop of 10 m. Once the lights are out they stay out.
+  need a drop of 10 m. Once the lights are out they stay out for the rest of the day.
 - A dam only has to touch its lake, so one long wall can hold both lakes while the other is a token.
 - If several lakes lie against a wall, the tunnel chooses which is the dam's own. Until then it goes
   by the size of the lake and of its stream.
@@ -140,7 +155,8 @@ each time one is made.
   both. A new dam rises to its lower bank, which may be higher.
 - Trimming a wall lowers neither dam's lake, nor any that's larger than its own, and never stops a
   design from running. It may drain a smaller pond.
-- A run of changes to one slider is one step for Undo, and running the day or trimming ends it.
+- A run of changes to one slider is one step for Undo, and running the day or the week, or
+  trimming, ends it.
 - A house that's exactly at the waterline is dry. Going over budget costs stars, but is allowed.
 
 ## The code
@@ -148,6 +164,10 @@ each time one is made.
 In site/src/, rules/ has the game with no page in it, paint/ draws on the canvases, and views/ has
 the markup. The files beside them hold the state and the wording. rules/proofs/ has lemmas.
 
+The surveyor finds the day's design as a valley opens. The week's takes seconds, so
+tools/survey_weeks.stet found them all beforehand, and the page reads them from rules/weeks.csv.
+
 The page uses Stet's look, icons, dialog, shortcuts and extra/undo. It leaves out extra/zoomable and
 extra/gestures, since they pan with a drag and here a drag draws. A pinch is left to the browser. It
-leaves out toasts, since advice has to stay in view while a design is mended.
+leaves out toasts, since advice has to stay in view while a design is mended. The Day and Week
+switch is the look's segmented buttons and not widgets/tabs, since it has no panel of its own.
