@@ -106,7 +106,7 @@ pub spec fn Plant.is_generated(self, before: Water, after: Water, megawatts: Int
 }
 
 // There's too little drop, or all the water that's uphill couldn't give this power for a minute.
-pub spec fn Plant.falls_short(self, water: Water, megawatts: Int) -> Bool {
+spec fn Plant.falls_short(self, water: Water, megawatts: Int) -> Bool {
   @drop(water) < least_drop or not @pays_for(water, water.upper, megawatts)
 }
 
