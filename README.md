@@ -9,7 +9,7 @@ It's written in Stet, whose pages are experimental, and it has only been tried i
     stet test           # needs Node 22.15 or later, and Chromium
     stet test --scripts # also looks for the rings in screenshots, and needs Python 3
     stet prove
-    slow/atlas.sh       # checks all 999 valleys and their weeks as JavaScript, in a few minutes
+    slow/atlas.sh       # checks all 999 valleys and their weeks as JavaScript, in about ten minutes
 
 ## How to play
 
