@@ -33,8 +33,8 @@ A switch chooses Day or Week, for the one design on the map. Switching stops a r
 for Undo. The choice is kept in the tab's address, and `?valley=6&run=week` links to a week.
 
 A week runs from Monday 00:00 to Sunday 24:00. Monday starts as a day does, and each later day with
-the water where it was left. The wind blows until 06:00, at this multiple of the town's peak. A
-single day's is 3.
+the water where it was left. The wind blows until 06:00, usually at this multiple of the town's peak.
+A single day's is always 3.
 
 | Valleys | Mon | Tue | Wed | Thu | Fri | Sat | Sun |
 |-|-|-|-|-|-|-|-|
@@ -46,7 +46,8 @@ single day's is 3.
   dawn. Only a week with no blackout wins.
 - The town asks nothing of the lakes before dawn, so a night with no wind is no blackout in itself.
 - A lost week's remedy is for its first blackout. Too little drop comes first, and then the lake that
-  last stopped the pumps, which is the upper if both did. If neither ever did, it's the tunnel.
+  last stopped the pumps, which is the upper if both did. If neither ever did, it's too little wind
+  if any night before that blackout is set below the usual, and otherwise the tunnel.
 - The week has its own stars, budget, best price, kept design and hints, under the day's rules. Its
   chart only forecasts once a week has been run to its end, and the day's once a day has.
 - The surveyor's design for the week has no slack: a meter off either dam brings a blackout. Where
@@ -56,6 +57,18 @@ single day's is 3.
   343, 351, 471, 515, 519, 543, 548, 585, 627, 651, 710, 737, 750, 791, 798, 803, 838, 931 and 963.
   Nobody has shown that those can be won.
 - A pixel of the week's chart is several minutes, and the arrow keys move the clock by one.
+
+### Changing the wind
+
+Each night's wind can be set from 0 to 6 at its day's name under the chart, which stops a run and
+isn't a step for Undo. A changed night has an asterisk, and "Usual wind" puts all seven back, as does
+a reload or another valley, since the wind belongs to the tab and isn't saved.
+
+**A week that's lit under a changed wind only earns stars and a best price if the design would light
+the usual week too.** If it wouldn't, the advice says when the lights would go out. The ticket asked
+for them in any week that's lit to its end, but a kept design has to light its valley all week
+(below), and one that needs a gale would replace the real best for good. Whether such a week should
+have a record of its own is a question for the owner.
 
 ## The rules, and what's proved
 
