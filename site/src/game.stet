@@ -8,6 +8,7 @@ import ./rules/grid { Spot }
 import ./rules/span { Span }
 import ./rules/stroke { Stroke }
 import ./rules/valley { Number, Valley }
+import ./rules/weather { Weather }
 
 // The valley that's been asked for, which takes a moment to make.
 pub var wanted: Number = number_in_address() else progress.last_opened()
@@ -15,8 +16,11 @@ pub var valley = Valley(@wanted)
 
 // This is kept in the address, so that each tab has its own.
 pub var span = if router.query("run") == "week" { Span.week } else { Span.day }
-pub live winds = @span.winds(@valley.number)
 pub live benchmark = @valley.benchmark_for(@span)
+
+// This is the tab's own, and isn't saved.
+pub var weather = Weather.usual(@wanted)
+pub live winds = @weather.winds(@span)
 
 // This is the part that a drag on open ground draws.
 pub var selected = Part.dam_a
@@ -61,6 +65,7 @@ task open_wanted {
     // This pause lets the page say that it's busy, and lets quick presses skip valleys.
     await sleep(200ms)
     @valley = Valley(@wanted)
+    @weather = Weather.usual(@wanted)
     @history.clear()
     playback.forget()
     settle(progress.design_for(@wanted))

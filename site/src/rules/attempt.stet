@@ -5,11 +5,15 @@ import ./run { run_days }
 import ./span { Span }
 import ./valley { Number, Valley }
 import ./wall { Millions }
+import ./weather { Weather }
 
 // A design that lights a valley all day or all week, and its price. Only `Win.of` makes one.
 pub check Win { pub number: Number, pub span: Span, pub design: Design, pub cost: Millions }
 
-pub fn Win.of(valley: Valley, span: Span, design: Design) -> Win? {
+// The weather isn't saved, so a design has to last under the usual wind as well as the one that's
+// set. Otherwise one that needs a gale would be kept as the best, and go dark when it's brought
+// back.
+pub fn Win.of(valley: Valley, span: Span, weather: Weather, design: Design) -> Win? {
   spec peak = valley.benchmark.peak
   claim if span == :day {
     (result is not none)
@@ -21,6 +25,9 @@ pub fn Win.of(valley: Valley, span: Span, design: Design) -> Win? {
     (result is not none)
       == (valley.build(design).verdict() is :ready(scheme)
         and run_days(scheme.plant, peak, Span.week.winds(valley.number)).days
+            .count(day => day.lights_out == 24 * 60)
+          == 7
+        and run_days(scheme.plant, peak, weather.nights).days
             .count(day => day.lights_out == 24 * 60)
           == 7)
   }
@@ -34,6 +41,7 @@ pub fn Win.of(valley: Valley, span: Span, design: Design) -> Win? {
 
   works = valley.build(design)
   :ready(scheme) = works.verdict() else return none
+  if not run_days(scheme.plant, valley.benchmark.peak, weather.winds(span)).is_won() { return none }
   if not run_days(scheme.plant, valley.benchmark.peak, span.winds(valley.number)).is_won() {
     return none
   }

@@ -13,11 +13,9 @@ const weeks_of_wind: List<List<Wind>> = [
   [3, 4, 6, 0, 4, 3, 3],
 ]
 
-pub const strongest_wind = weeks_of_wind.flat_map(winds => winds).max() else 0
-
 pub fn Span.minutes(self) -> Int { @days * midnight }
 
-// The wind on each night, in the valley that has this number.
+// The usual wind on each night, in the valley that has this number.
 pub fn Span.winds(self, number: Int) -> List<Wind> {
   claim result.size == @days
 

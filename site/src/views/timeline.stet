@@ -4,7 +4,7 @@ import /site/src/game
 import /site/src/playback
 import /site/src/rules/day { dawn, demand, megawatt_hours_until, midnight }
 import /site/src/rules/run { Run }
-import /site/src/rules/span { strongest_wind }
+import /site/src/rules/weather { strongest_wind }
 import /site/src/words
 
 // The chart's units are minutes across, and percent of the town's peak upward. A week shows its
