@@ -38,7 +38,8 @@ pub fn comment(
   }
 
   lit = words.duration(run.minutes_lit())
-  mend = remedy(span, works, scheme, run.cause(scheme.plant, blackout))
+  cause = run.cause(scheme.plant, span.winds(valley.number), blackout)
+  mend = remedy(span, works, scheme, cause)
   if span == :day {
     problem("Lights out {words.when(span, blackout)}, after {lit}", mend)
   } else if time == run.end() {
@@ -95,6 +96,8 @@ fn remedy(span: Span, works: Works, scheme: Scheme, cause: Cause) -> Text {
     (:drained_lower(_), :day) => "The pumps drained the lower lake. {lower}, {other_ways}."
     (:drained_lower(index), :week) =>
       "The pumps drained the lower lake on {weekdays[index]}. {lower}, {other_ways}."
+    (:too_little_wind, _) =>
+      "There was too little wind, and the pumps used all of it. Put some back before the blackout."
     (:losses, :day) =>
       "The pumps ran all night, but the tunnel wasted too much of their work. Make it shorter."
     (:losses, :week) => "The pumps used all of the wind, but the tunnel wasted too much of their work. Make it shorter."

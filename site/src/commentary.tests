@@ -1,11 +1,14 @@
+import ./rules/attempt { winner }
 import ./rules/design { Design }
 import ./rules/run { at, run_days, scheme }
+import ./rules/weather { weather_of }
 
-fn said(number: Int, design: Design, time: Int) -> Text {
+fn said(number: Int, design: Design, time: Int, winds: Str? = none) -> Text {
   valley = Valley(number)
   works = valley.build(design)
   :ready(built) = works.verdict() else panic("this design should run")
-  run = run_days(built.plant, valley.benchmark.peak, Span.week.winds(number))
+  nights = winds.map(digits => weather_of(digits).nights) else Span.week.winds(number)
+  run = run_days(built.plant, valley.benchmark.peak, nights)
   advice = comment(valley, :week, works, built, run, time)
   "{advice.title} / {advice.detail}"
 }
@@ -41,4 +44,14 @@ test "a week that's won is judged by the week's price, if the surveyor has one" 
   expect next_goal(Valley(1), :week, 230).starts_with("Save $7M to meet the budget.")
   expect next_goal(Valley(11), :week, 900)
     == "The surveyor gave up on this week, and you've won it. Try another valley."
+}
+
+test "a week that's lost to a calmer night says so, unless a lake stopped the pumps" {
+  expect said(1, winner, at(7, 0), winds: "1414224")
+    == "Lit 114 h 19 min of 126 h, first out Monday 13:49 / There was too little wind, and the"
+      + " pumps used all of it. Put some back before the blackout."
+  expect said(1, winner, at(7, 0), winds: "0000000")
+    .starts_with("Lit 0 h 0 min of 126 h, first out Monday 06:00 / There was too little wind")
+  expect said(1, winner, at(7, 0), winds: "5404224")
+    .contains("first out Wednesday 18:27 / The pumps drained the lower lake on Tuesday.")
 }

@@ -84,15 +84,25 @@ pub fn Run.megawatt_hours(self, peak: Megawatts, until: Int) -> Int {
 }
 
 // What a blackout is put down to. A lake comes with the day on which it stopped the pumps.
-pub type Cause = too_little_drop | full_upper(Int) | drained_lower(Int) | losses
+pub type Cause = too_little_drop | full_upper(Int) | drained_lower(Int) | too_little_wind | losses
 
 // The pumps last stopped on the night of the blackout, or on any night before it.
-pub fn Run.cause(self, plant: Plant, blackout: Int) -> Cause {
+pub fn Run.cause(self, plant: Plant, usual_winds: [Wind], blackout: Int) -> Cause {
+  // The wind is only blamed if there was less than usual, and then the tunnel never is.
+  spec was_calmer = any i in 0..=@locate(blackout).0 { @days[i].wind < usual_winds[i] }
+  claim if result == :too_little_wind { was_calmer }
+  claim if result == :losses { not was_calmer }
+
+  last_night = @locate(blackout).0
   if plant.drop(@water(blackout)) < least_drop { return :too_little_drop }
-  for index in reverse 0..=@locate(blackout).0 {
+  for index in reverse 0..=last_night {
     at_dawn = @days[index].water[dawn]
     if at_dawn.upper == plant.upper.capacity() { return :full_upper(index) }
     if at_dawn.lower == 0 { return :drained_lower(index) }
+  }
+
+  for index in 0..=last_night {
+    if @days[index].wind < usual_winds[index] { return :too_little_wind }
   }
 
   :losses

@@ -59,10 +59,10 @@ fn tank(floor: Int, area: Int, depth: Int) -> Reservoir {
 
 // These lakes are so shallow that the drop is always within 0.1 m of 400 m. For a peak of 100 MW, a
 // day takes 1.2 million units, and each multiple of the wind lifts 0.5 million.
-fn first_cause(upper: Int, lower: Int, winds: [Wind]) -> Cause? {
+fn first_cause(upper: Int, lower: Int, winds: [Wind], usual: [Wind]? = none) -> Cause? {
   plant = Plant { upper: tank(4000, upper, 1), lower: tank(0, lower, 1), efficiency: 900 }
   run = run_days(plant, 100, winds)
-  run.cause(plant, try run.first_blackout())
+  run.cause(plant, usual else winds, try run.first_blackout())
 }
 
 test "the lake that last stopped the pumps before the first blackout is blamed, or else the tunnel" {
@@ -75,12 +75,28 @@ test "the lake that last stopped the pumps before the first blackout is blamed, 
   expect first_cause(large, large, [3, 3, 3]) is none
 }
 
+test "too little wind takes the tunnel's blame, if a night before the blackout is below the usual" {
+  (small, large) = (1_400_000, 9_000_000)
+
+  // This blackout is on the second day. A stronger night doesn't make up for a calmer one.
+  winds: List<Wind> = [3, 1, 0]
+  expect first_cause(large, large, winds, usual: [4, 1, 0]) == :too_little_wind
+  expect first_cause(large, large, winds, usual: [1, 2, 0]) == :too_little_wind
+  expect first_cause(large, large, winds, usual: [3, 1, 6]) == :losses
+  expect first_cause(large, large, winds, usual: [2, 0, 0]) == :losses
+  expect first_cause(small, large, winds, usual: [4, 4, 4]) == :full_upper(0)
+  expect first_cause(large, small, winds, usual: [4, 4, 4]) == :drained_lower(0)
+}
+
 // The drop is 10.5 m with the upper lake full, and 9 m with it drained.
 test "too little drop is blamed before a lake that stopped the pumps" {
   plant = Plant { upper: tank(105, 90_000, 5), lower: tank(0, 45_000, 15), efficiency: 900 }
   run = run_days(plant, 10, [6])
   expect run.water(dawn).upper == plant.upper.capacity()
-  expect run.first_blackout().map(time => run.cause(plant, time)) == :too_little_drop
+  expect run.first_blackout().map(time => run.cause(plant, [6], time)) == :too_little_drop
+
+  calmer = run_days(plant, 10, [5])
+  expect calmer.first_blackout().map(time => calmer.cause(plant, [6], time)) == :too_little_drop
 }
 
 // The rules as one loop over the week's minutes, for two tanks. It gives the water that's uphill
