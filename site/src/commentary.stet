@@ -1,7 +1,7 @@
 // What the page says as a day or a week goes by.
 import ./rules/day { Day, dawn, midnight }
 import ./rules/design { Part }
-import ./rules/run { Cause, Run }
+import ./rules/run { Cause, Run, run_days }
 import ./rules/span { Span }
 import ./rules/spill { Spill, spill_of }
 import ./rules/valley { Valley }
@@ -29,14 +29,7 @@ pub fn comment(
     )
   }
 
-  blackout = run.first_blackout() else {
-    stars = "★".repeat(valley.stars_for(span, cost))
-    return praise(
-      "{stars} The lights stayed on for all {hours} hours",
-      next_goal(valley, span, cost),
-    )
-  }
-
+  blackout = run.first_blackout() else return comment_on_lit_run(valley, span, scheme, cost, hours)
   lit = words.duration(run.minutes_lit())
   cause = run.cause(scheme.plant, span.winds(valley.number), blackout)
   mend = remedy(span, works, scheme, cause)
@@ -61,6 +54,20 @@ fn comment_on_night(town: Str, day: Day, minute: Int, is_lit: Bool) -> Advice {
   } else {
     tip("The pumps have stopped", "They've lifted all the water that they can.")
   }
+}
+
+// As with a Win, there are only stars if the design would last under the usual wind too.
+fn comment_on_lit_run(valley: Valley, span: Span, scheme: Scheme, cost: Int, hours: Int) -> Advice {
+  title = "The lights stayed on for all {hours} hours"
+  usual = run_days(scheme.plant, valley.benchmark.peak, span.winds(valley.number))
+  if usual.first_blackout() is some(blackout) {
+    return tip(
+      title,
+      "It earns no stars, since in the usual wind they'd go out {words.when(span, blackout)}.",
+    )
+  }
+
+  praise("{"★".repeat(valley.stars_for(span, cost))} {title}", next_goal(valley, span, cost))
 }
 
 fn next_goal(valley: Valley, span: Span, cost: Int) -> Text {

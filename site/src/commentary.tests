@@ -55,3 +55,14 @@ test "a week that's lost to a calmer night says so, unless a lake stopped the pu
   expect said(1, winner, at(7, 0), winds: "5404224")
     .contains("first out Wednesday 18:27 / The pumps drained the lower lake on Tuesday.")
 }
+
+test "a week that's lit under a changed wind only has stars if the usual week would be lit" {
+  for winds in ["5414223", "6666666"] {
+    expect said(1, winner, at(7, 0), winds: winds) == said(1, winner, at(7, 0))
+  }
+
+  expect said(1, winner, at(7, 0)).starts_with("★★ The lights stayed on")
+  expect said(1, scheme(37), at(7, 0), winds: "6666666")
+    == "The lights stayed on for all 126 hours / It earns no stars, since in the usual wind they'd go"
+      + " out on Wednesday at 17:43."
+}

@@ -65,7 +65,9 @@ fn show(time: Int) {
   if time < @end { return }
   @is_playing = false
   @seen.add(game.span)
-  if Win.of(game.valley, game.span, game.weather, game.draft) is some(win) { progress.save_win(win) }
+  if Win.of(game.valley, game.span, game.weather, game.draft) is some(win) {
+    progress.save_win(win)
+  }
 }
 
 task play {
