@@ -104,7 +104,7 @@ fn remedy(span: Span, works: Works, scheme: Scheme, cause: Cause) -> Text {
     (:drained_lower(index), :week) =>
       "The pumps drained the lower lake on {weekdays[index]}. {lower}, {other_ways}."
     (:too_little_wind, _) =>
-      "There was too little wind, and the pumps used all of it. Put some back before the blackout."
+      "There was too little wind. Put some back on a night before the blackout."
     (:losses, :day) =>
       "The pumps ran all night, but the tunnel wasted too much of their work. Make it shorter."
     (:losses, :week) => "The pumps used all of the wind, but the tunnel wasted too much of their work. Make it shorter."

@@ -48,8 +48,8 @@ test "a week that's won is judged by the week's price, if the surveyor has one" 
 
 test "a week that's lost to a calmer night says so, unless a lake stopped the pumps" {
   expect said(1, winner, at(7, 0), winds: "1414224")
-    == "Lit 114 h 19 min of 126 h, first out Monday 13:49 / There was too little wind, and the"
-      + " pumps used all of it. Put some back before the blackout."
+    == "Lit 114 h 19 min of 126 h, first out Monday 13:49 / There was too little wind. Put some"
+      + " back on a night before the blackout."
   expect said(1, winner, at(7, 0), winds: "0000000")
     .starts_with("Lit 0 h 0 min of 126 h, first out Monday 06:00 / There was too little wind")
   expect said(1, winner, at(7, 0), winds: "5404224")

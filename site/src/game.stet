@@ -8,7 +8,7 @@ import ./rules/grid { Spot }
 import ./rules/span { Span }
 import ./rules/stroke { Stroke }
 import ./rules/valley { Number, Valley }
-import ./rules/weather { Weather }
+import ./rules/weather { Night, Setting, Weather }
 
 // The valley that's been asked for, which takes a moment to make.
 pub var wanted: Number = number_in_address() else progress.last_opened()
@@ -20,6 +20,7 @@ pub live benchmark = @valley.benchmark_for(@span)
 
 // This is the tab's own, and isn't saved.
 pub var weather = Weather.usual(@wanted)
+pub live usual_weather = Weather.usual(@valley.number)
 pub live winds = @weather.winds(@span)
 
 // This is the part that a drag on open ground draws.
@@ -51,6 +52,16 @@ pub fn switch_to(chosen: Span) {
   update_address()
 }
 
+pub fn set_wind(night: Night, wind: Setting) {
+  playback.stop()
+  @weather.set(night, wind)
+}
+
+pub fn restore_wind() {
+  playback.stop()
+  @weather = @usual_weather
+}
+
 fn update_address() {
   match @span {
     :day => router.replace("?valley={@valley.number}")
@@ -65,7 +76,7 @@ task open_wanted {
     // This pause lets the page say that it's busy, and lets quick presses skip valleys.
     await sleep(200ms)
     @valley = Valley(@wanted)
-    @weather = Weather.usual(@wanted)
+    restore_wind()
     @history.clear()
     playback.forget()
     settle(progress.design_for(@wanted))

@@ -13,16 +13,16 @@ pub fn seek(tab: BrowserTab, time: Int) { tab.type("Time of week", "{time}") }
 
 pub fn finish_week(tab: BrowserTab) { seek(tab, at(7, 0)) }
 
-fn finish_day(tab: BrowserTab) { tab.type("Time of day", "1440") }
+pub fn finish_day(tab: BrowserTab) { tab.type("Time of day", "1440") }
 
-fn reading(tab: BrowserTab) -> List<Text> { tab.texts(css(".reading > *")) }
+pub fn reading(tab: BrowserTab) -> List<Text> { tab.texts(css(".reading > *")) }
 
-fn upper(tab: BrowserTab) -> Text { tab.texts(css(".amount b"))[0] }
+pub fn upper(tab: BrowserTab) -> Text { tab.texts(css(".amount b"))[0] }
 
-fn says(tab: BrowserTab, words: Str) -> Bool { tab.has_text(css(".coach"), words) }
+pub fn says(tab: BrowserTab, words: Str) -> Bool { tab.has_text(css(".coach"), words) }
 
 // The stars, and the line that gives the best price.
-fn record(tab: BrowserTab) -> (Int, Text) {
+pub fn record(tab: BrowserTab) -> (Int, Text) {
   (tab.count(css(".met")), tab.texts(css(".brief small")).join(""))
 }
 
@@ -46,7 +46,7 @@ pub fn build_scheme(tab: BrowserTab) {
 }
 
 // This costs $180M in valley 1, and wins the week.
-fn build_winner(tab: BrowserTab) {
+pub fn build_winner(tab: BrowserTab) {
   build(tab, (line(66, 27, 72, 27), 58), (line(57, 64, 64, 64), 41), line(69, 26, 60, 65))
 }
 

@@ -4,6 +4,7 @@ import ./player { in_high_lake, map, open_game, pixel, shows_water }
 import ./rules/grid { Spot }
 import ./rules/run { at }
 import ./week { build_scheme, finish_week, seek }
+import ./wind { winds }
 
 with test_tabs
 
@@ -23,8 +24,8 @@ fn starts(tab: BrowserTab, shapes: Str) -> List<Int> {
 test "an empty week has seven named days, with each one's wind and demand" {
   set_time_limit(120s)
   tab = open_game("/?valley=1&run=week")
-  expect tab.texts(css(".hours span"))
-    == ["Mon 5×", "Tue 4×", "Wed 1×", "Thu 4×", "Fri 2×", "Sat 2×", "Sun 4×"]
+  expect tab.texts(css(".winds span")) == ["Mon", "Tue", "Wed", "Thu", "Fri", "Sat", "Sun"]
+  expect winds(tab) == "5414224"
   expect starts(tab, css("rect.wind")) == List.filled_by(7, day => at(day, 0))
 
   // The wind is drawn to the same scale as the demand.
@@ -89,7 +90,7 @@ test "a phone shows the week's whole map with its price and budget, where the da
   tab.click("Week")
   expect tab.texts(css(".tally span")) == ["Your design $0M", "Budget $223M"]
   expect tab.bounding_box(map) == frame and tab.bounding_box(css("html")).y == 0.0
-  for box in tab.bounding_boxes(css(".tally span, #works, .hours span")) {
+  for box in tab.bounding_boxes(css(".tally span, #works, .winds span, select")) {
     expect box.x >= 0.0 and box.x + box.width <= 390.0 and box.height >= 15.0
     expect box.y >= 0.0 and box.y + box.height <= 800.0
   }
@@ -102,7 +103,9 @@ test "nothing in a lost week's chart or advice covers anything else, in a window
   finish_week(tab)
   for (width, height) in windows {
     tab.resize(width, height)
-    boxes = tab.bounding_boxes(css(".legend span, .hours span, .chart svg, .controls > *, #works"))
+    boxes = tab.bounding_boxes(
+      css(".legend span, .winds span, select, .chart svg, .controls > *, #works")
+    )
     for index, box in boxes { expect not boxes[..index].any(other => other.overlaps(box)) }
 
     expect tab.bounding_box(css(".coach p")).height <= tab.bounding_box(css(".coach")).height

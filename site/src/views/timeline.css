@@ -52,11 +52,10 @@ input:disabled { cursor: default }
 .legend { position: absolute; right: 0; bottom: 2px; display: flex; gap: 1em; color: var(--lamp); font-size: 11px }
 .legend :first-child { color: var(--water) }
 
+.week { position: relative; row-gap: 0 }
 .week rect { shape-rendering: crispEdges }
 .week .wanted { fill: #6b7686 }
 .week .unlit { fill: var(--alarm) }
-.week .hours { grid-template-columns: repeat(7, minmax(0, 1fr)); white-space: nowrap }
-.week b { font-weight: 400 }
 
 /* A forecast may take two lines, and mustn't move a slider from under the pointer when it does. */
 .week .reading { align-content: center; height: 56px }
@@ -70,7 +69,8 @@ input:disabled { cursor: default }
 
 /* A week's names never leave room for it. */
 @media (width >= 640px) {
-  .week .chart { margin-top: 10px }
+  .week .controls { grid-row: span 2 }
+  .week .chart { margin-top: 14px }
   .week svg { height: 66px }
   .week .legend { inset: -18px auto auto 0 }
 }
@@ -79,11 +79,10 @@ input:disabled { cursor: default }
   .timeline { grid-template-columns: minmax(0, 1fr) }
   .controls { grid-template-columns: 1fr 1fr; align-items: center }
   .chart { margin-top: 14px }
-  .week .hours { font-size: 11px }
+  .week .chart { margin-top: 22px }
   svg { height: 76px }
 }
 
 @media (width < 390px) {
-  .week .hours { font-size: 10px }
   .week .reading, .week .reading span { font-size: 11.5px }
 }

@@ -6,6 +6,7 @@ import /site/src/rules/day { dawn, demand, megawatt_hours_until, midnight }
 import /site/src/rules/run { Run }
 import /site/src/rules/weather { strongest_wind }
 import /site/src/words
+import ./winds { Winds }
 
 // The chart's units are minutes across, and percent of the town's peak upward. A week shows its
 // wind on that scale too.
@@ -52,16 +53,13 @@ pub view Timeline() {
         value={playback.minute else 0}
         on.input={playback.seek(value)}
       />
-      <div class="hours">
-        if game.span == :day {
+      if game.span == :day {
+        <div class="hours">
           <span>"Pumping"</span><span>"06:00"</span><span>"12:00"</span><span>"18:00"</span>
-        } else {
-          for index, wind in game.winds key index {
-            <span>"{words.weekdays[index].first_bytes(3)} " <b class="wind">"{wind}×"</b></span>
-          }
-        }
-      </div>
+        </div>
+      }
     </div>
+    if game.span == :week { <Winds/> }
   </section>
 }
 
