@@ -1,10 +1,11 @@
 // What the week's chart and pictures show, and that they fit.
-import test_tabs { BrowserTab, css }
+import test_tabs { BrowserTab, css, open_blank_tab }
 import ./player { in_high_lake, map, open_game, pixel, shows_water }
 import ./rules/grid { Spot }
 import ./rules/run { at }
-import ./week { build_scheme, finish_week, seek }
-import ./wind { winds }
+import ./week { build_scheme, finish_week, reading, seek }
+import ./wind { set_every_night, set_wind, winds }
+import ./words { weekdays }
 
 with test_tabs
 
@@ -123,4 +124,55 @@ test "a forecast that changes length moves no slider on a phone" {
   tab.type("Height of Dam B", "57")
   expect tab.is_visible("Forecast: out on Wednesday at 16:29")
   expect tab.bounding_box(css(".timeline")).height == height
+}
+
+fn open_on_touch_screen() -> BrowserTab {
+  tab = open_blank_tab()
+  tab.add_touch_screen()
+  tab.resize(1440, 900)
+  tab.visit("/?valley=1&run=week")
+  tab
+}
+
+test "a finger sets each night on a phone, without moving the clock or another night" {
+  set_time_limit(120s)
+  tab = open_on_touch_screen()
+  build_scheme(tab)
+  tab.resize(390, 800)
+  places = tab.bounding_boxes(css("select, #works"))
+  expect places.all(box => box.width >= 44.0 and box.height >= 36.0)
+  for night, weekday in weekdays {
+    seek(tab, at(3, 12))
+    tab.tap("Wind on {weekday}")
+    expect tab.is_focused("Wind on {weekday}") and reading(tab)[0] == "Thursday 12:00"
+    set_wind(tab, weekday, 6)
+    expect winds(tab) == "6".repeat(night + 1) + "5414224"[night + 1..]
+  }
+
+  expect tab.bounding_boxes(css("select, #works")) == places
+  for box in tab.bounding_boxes(css(".tally span, #works, .winds span, select, .winds button")) {
+    expect box.x >= 0.0 and box.x + box.width <= 390.0
+    expect box.y >= 0.0 and box.y + box.height <= 800.0
+  }
+
+  tab.tap("Usual wind")
+  expect winds(tab) == "5414224"
+}
+
+test "a changed wind's marks, button and advice cover nothing, in a window of any size" {
+  set_time_limit(240s)
+  tab = if each(true, false) { open_on_touch_screen() } else { open_game("/?valley=1&run=week") }
+  build_scheme(tab)
+  set_every_night(tab, each(0, 6))
+  finish_week(tab)
+  for (width, height) in windows {
+    tab.resize(width, height)
+    boxes = tab.bounding_boxes(
+      css(".legend span, .winds span, select, .winds button, .chart input, .controls > *, #works")
+    )
+    for index, box in boxes { expect not boxes[..index].any(other => other.overlaps(box)) }
+
+    expect tab.bounding_box(css(".coach p")).height <= tab.bounding_box(css(".coach")).height
+    expect not tab.overflows_horizontally(css("html"))
+  }
 }

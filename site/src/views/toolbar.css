@@ -9,3 +9,8 @@ small { margin-right: 4px; color: var(--muted-foreground); font-weight: 400 }
   .tools { width: 100% }
   .tools button { gap: 4px; padding-inline: 6px }
 }
+
+/* The look's larger text for touch screens would push Help out of the window. */
+@media (width < 360px) {
+  .tools button { padding-inline: 4px; font-size: 14px }
+}

@@ -49,3 +49,8 @@ button { grid-column: 1 / -1; justify-self: end }
   /* A phone zooms in on a field whose text is any smaller. */
   select { height: 36px; padding-left: 4px; font-size: 16px }
 }
+
+/* There's no room for the arrow beside the figure. */
+@media (width < 360px) {
+  select { padding: 0; background-image: none; text-align: center }
+}
