@@ -208,3 +208,12 @@ test "the wind belongs to the tab, and lasts until a reload or another valley" {
   first.reload()
   expect winds(first) == "5414224"
 }
+
+test "Help explains the wind, and opens at its top on a phone" {
+  set_time_limit(120s)
+  tab = open_game()
+  tab.resize(320, 568)
+  tab.click("Help")
+  expect tab.has_text(css("dialog"), "Set any night's wind from 0 to 6")
+  expect tab.bounding_box(css("dialog h2")).y > tab.bounding_box(css("dialog")).y
+}

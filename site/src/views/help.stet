@@ -2,7 +2,8 @@ import widgets/dialog { Dialog }
 
 pub view Help(on.close) {
   <Dialog aria-label="How to play" on.close={on.close()}>
-    <h2>"How to play"</h2>
+    // The focus would otherwise go to the button, and scroll a phone to the end.
+    <h2 tabindex="-1" autofocus>"How to play"</h2>
     <ol>
       <li>
         <strong>"Draw two dams. "</strong>
@@ -28,6 +29,11 @@ pub view Help(on.close) {
         <strong>"Then try the week. "</strong>
         "Each day starts with the water that the last one left, and some nights have little wind or "
         "none. One blackout loses the week, which has its own stars."
+      </li>
+      <li>
+        <strong>"Test your margin. "</strong>
+        "Set any night's wind from 0 to 6 under the week's chart, and “Usual wind” puts it back. "
+        "Stars only go to a design that lasts in the usual wind too."
       </li>
     </ol>
     <p class="muted">
