@@ -88,6 +88,8 @@ pub type Cause = too_little_drop | full_upper(Int) | drained_lower(Int) | too_li
 
 // The pumps last stopped on the night of the blackout, or on any night before it.
 pub fn Run.cause(self, plant: Plant, usual_winds: [Wind], blackout: Int) -> Cause {
+  require usual_winds.size == @days.size
+
   // The wind is only blamed if there was less than usual, and then the tunnel never is.
   spec was_calmer = any i in 0..=@locate(blackout).0 { @days[i].wind < usual_winds[i] }
   claim if result == :too_little_wind { was_calmer }
