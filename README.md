@@ -112,7 +112,16 @@ by water that the week's wind lifted.**
   under its own night's wind. So water only goes uphill before dawn, as that wind pays for it, and
   every lit minute from dawn to midnight is paid for by water that falls.
 - Only tested: the table of winds, finding a time's day and minute, the hours lit, the megawatt-hours,
-  and what a blackout is blamed on.
+  and which lake or drop a blackout is blamed on.
+
+**A week runs on exactly the wind that its chart shows. With the usual wind, and in Day, the results
+are what they were before the wind could be set.**
+- Proved: setting a night changes that night alone, to the figure that was chosen, and no night is
+  above 6. A single day's wind is 3 whatever is set. Each day of a run has the wind that it was given.
+- Proved: too little wind is only blamed if a night up to the blackout's own is below the usual, and
+  then the tunnel never is. That a lake or the drop is blamed first is only tested.
+- Only tested: that the controls, the chart, the forecast and the advice all get that one wind, and
+  when it goes back to the usual.
 
 **A design fails if a full lake would cover any house.**
 - Proved: a design is refused for flooding exactly when water could stand on one of the valley's
@@ -126,10 +135,12 @@ by water that the week's wind lifted.**
 - Only tested: which lake counts as a dam's own until a tunnel joins two like that.
 
 **A kept design lights its valley all day, or all week, at exactly the "Best so far" price, and only a
-cheaper win replaces it.** A win counts only for the day or the week that was run to its end. An older
-save may have a price and no design, which the next win at that price or less supplies.
+cheaper win replaces it.** That's under the usual wind. A win counts only for the day or the week that
+was run to its end. An older save may have a price and no design, which the next win at that price or
+less supplies.
 - Proved: a design counts as a win exactly when its day, or each of its week's seven days, is lit
-  until midnight, and at its own price. That's checked on every call, by running it again.
+  until midnight, and at its own price. A week has to be lit both under the wind that's set and under
+  the usual. That's checked on every call, by running it again.
 - Proved: a win's design and price are kept together or not at all, and it's only passed over for a
   lower price, or for a design that's kept at the same one. No change to a valley's record raises its
   best price, or replaces its kept design without lowering that price.
@@ -139,7 +150,7 @@ save may have a price and no design, which the next win at that price or less su
   trusted. A tab that's still running a release from before designs were kept drops them when it
   saves, and leaves their prices. The weeks' wins are saved apart, where no older release touches them.
 
-**The surveyor's design lights all seven days, at exactly its shown price.**
+**The surveyor's design lights all seven days of the usual wind, at exactly its shown price.**
 - Only tested, but in all 970 valleys that have one: it wins at that price, and has a blackout with a
   meter off either dam.
 
@@ -183,4 +194,6 @@ tools/survey_weeks.stet found them all beforehand, and the page reads them from 
 The page uses Stet's look, icons, dialog, shortcuts and extra/undo. It leaves out extra/zoomable and
 extra/gestures, since they pan with a drag and here a drag draws. A pinch is left to the browser. It
 leaves out toasts, since advice has to stay in view while a design is mended. The Day and Week
-switch is the look's segmented buttons and not widgets/tabs, since it has no panel of its own.
+switch is the look's segmented buttons and not widgets/tabs, since it has no panel of its own. A
+night's wind is the browser's own select and not widgets/menus' Select, since its options need no
+markup, and a phone then offers its own picker.
