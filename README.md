@@ -72,37 +72,37 @@ have a record of its own is a question for the owner.
 
 ## The rules, and what's proved
 
-The proofs are about the code in site/src/rules/, for calls that return. That it always returns,
-without a panic, is only tested. It's proved that the lakes are filled on the valley's ground, with
-each dam's wall on it and nothing else. Working out a wall's cells and crest from its line and height
-is only tested.
+The proofs cover the answers that the code in site/src/rules/ gives. Three things are only tested,
+for every rule below:
+- That this code always gives an answer, and never crashes or hangs.
+- That the page gives it the valley, design and wind that are on the screen, and shows its answer.
+- Which cells a dam's wall stands on, and how high its crest is. Given those, it's proved that the
+  lakes are filled on the valley's ground with the walls on it and nothing else.
 
 **A lake never stands above its lowest outlet, and that outlet is always marked.**
 - Proved: a full lake is in one piece, and exactly as high as an outlet on its shore. Water can run
   from there off the map without climbing above that level, and no way out is lower. A lake never
   rises above that level during a day or a week.
-- Only tested: that the page draws the ring on that outlet, and the water where the rules put it.
-  The rings are measured on lakes and ponds, on all four edges and through a running day, at a
-  desktop's size and a phone's. They come after every label, so they're drawn on top.
-- Only tested: that a player can see every ring. In screenshots at both sizes, each has to be orange
-  with a white rim all the way round: during a drag, on all four edges, by night and by day.
+- Only tested, and only in Day: that each lake and pond has a ring on its outlet, and that a player
+  can see it. In screenshots at a desktop's size and a phone's, each ring has to be orange with a
+  white rim all the way round: during a drag, on all four edges, by night and by day.
+- A known bug: in Week, a ring on the map's bottom edge is partly hidden (REVIEWS.md).
 
 **Water moved between the lakes is conserved in whole units,** which are cubic meters.
 - Proved: at every minute the two lakes hold the same total, and neither has more than its capacity.
-  That neither has less than nothing is a limit on their type, checked at run time if not proved.
-- Proved: that water is the water on the map. For each decimeter from the tunnel's mouth to the brim,
-  a lake's table gives just what its cells gain, leaving out pools that are stranded behind a rise.
-  Its level is read from that table, rounded down.
+  Neither can hold less than nothing, which is checked as the game runs wherever it isn't proved.
+- Proved: the water that's counted is what the lake on the map holds above the tunnel's mouth, leaving
+  out pools that are stranded behind a rise. A lake's level is rounded down to a decimeter.
 - Proved: the upper lake starts a single day, or Monday, with nothing. In each minute until dawn,
   the pumps lift all the units that the wind pays for and no more, unless they run out of water or
   room. After dawn none goes up.
 - Proved: each lit minute lets fall the fewest units that pay for it. The lights only go out when
   there's too little water or drop for another minute, and then nothing moves until midnight.
 - Proved: over the same drop, water gives back no more megawatts than lifted it.
-- A limit: only water has to be conserved, and energy isn't over a whole day. A minute's water is
-  priced by the drop at the start of that minute. That's worth under 0.05% to the surveyor's designs,
-  but small lakes that fill in a minute or two can give back four times what the pumps paid. None of
-  those that were tried lit the town for two hours.
+- A limit: over a whole day, energy isn't conserved, since each minute uses the drop that it began
+  with. The surveyor's designs gain under 0.05% by that, but small lakes that fill in a minute or two
+  can give back four times what the pumps paid. None of those that were tried lit the town for two
+  hours.
 - Only tested: the figures that those sums use, which are a cell's area, a unit's energy, the drop,
   the losses, the wind and the town's demand.
 
@@ -111,27 +111,28 @@ by water that the week's wind lifted.**
 - Proved: each later day starts with both lakes as they were at midnight, and keeps every rule above
   under its own night's wind. So water only goes uphill before dawn, as that wind pays for it, and
   every lit minute from dawn to midnight is paid for by water that falls.
-- Only tested: the table of winds, finding a time's day and minute, the hours lit, the megawatt-hours,
-  and which lake or drop a blackout is blamed on.
+- Only tested: the usual winds, the days and times that are shown, the hours lit and the
+  megawatt-hours.
 
 **A week runs on exactly the wind that its chart shows. With the usual wind, and in Day, the results
 are what they were before the wind could be set.**
 - Proved: setting a night changes that night alone, to the figure that was chosen, and no night is
   above 6. A single day's wind is 3 whatever is set. Each day of a run has the wind that it was given.
-- Proved: too little wind is only blamed if a night up to the blackout's own is below the usual, and
-  then the tunnel never is. That a lake or the drop is blamed first is only tested.
-- Only tested: that the controls, the chart, the forecast and the advice all get that one wind, and
-  when it goes back to the usual.
+- Proved: too little wind is only blamed if a night before the blackout is set below the usual. After
+  such a night the tunnel is never blamed, but a lake or the drop still can be, even with no wind at
+  all. Choosing among those is only tested.
+- Only tested: that the controls, the chart, the forecast and the advice all get the same wind, that
+  a reload or another valley resets it, and that the results are what they were before.
 
 **A design fails if a full lake would cover any house.**
 - Proved: a design is refused for flooding exactly when water could stand on one of the valley's
   houses, in a pool of any shape or level. No terrain has a hollow of its own, and every lake is
   found, including side ponds that a wall traps.
 - Proved: a day runs on two of those lakes, with the same cells and levels. They share no cell, cover
-  no house, are at least 10 m apart in height, and have an end of the tunnel each.
+  no house, are at least 10 m apart in height when full, and have an end of the tunnel each.
 - Proved: no day runs with a wall on a house.
 - Proved: a design can run if its tunnel joins any lake against one wall to any lake against the
-  other, they're at least 10 m apart in height, and no house is flooded or built over.
+  other, they're at least 10 m apart in height when full, and no house is flooded or built over.
 - Only tested: which lake counts as a dam's own until a tunnel joins two like that.
 
 **A kept design lights its valley all day, or all week, at exactly the "Best so far" price, and only a
@@ -140,15 +141,16 @@ was run to its end. An older save may have a price and no design, which the next
 less supplies.
 - Proved: a design counts as a win exactly when its day, or each of its week's seven days, is lit
   until midnight, and at its own price. A week has to be lit both under the wind that's set and under
-  the usual. That's checked on every call, by running it again.
-- Proved: a win's design and price are kept together or not at all, and it's only passed over for a
-  lower price, or for a design that's kept at the same one. No change to a valley's record raises its
-  best price, or replaces its kept design without lowering that price.
+  the usual. That's checked on every call, by running the design again before it's kept.
+- Proved: a win is kept, with both its design and its price, unless the best price is already lower or
+  a design is already kept at the same price. A valley's best price never rises, and its kept design
+  is only replaced by a cheaper one.
 - Only tested: that the page files each win under its own valley and its day or week, that the record
-  outlasts reloads, other valleys and other tabs, and the button.
+  outlasts reloads, other valleys and other tabs, and that "Bring back best" restores its design.
 - Limits: a design that's read from a save isn't run again, so one that was edited by hand is
-  trusted. A tab that's still running a release from before designs were kept drops them when it
-  saves, and leaves their prices. The weeks' wins are saved apart, where no older release touches them.
+  trusted. A save that can't be read is set aside with no notice. A tab that's still running a release
+  from before designs were kept drops them when it saves, and leaves their prices. The weeks' wins
+  are saved apart, where no older release touches them.
 
 **The surveyor's design lights all seven days of the usual wind, at exactly its shown price.**
 - Only tested, but in all 970 valleys that have one: it wins at that price, and has a blackout with a
