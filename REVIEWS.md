@@ -51,3 +51,63 @@ One small bug was found. No lost work or wrong figure was found in ordinary play
   presses on "Previous valley"; bad addresses; walls right across the map; and the week's controls at
   widths from 320 to 1920.
 - **Not tried:** a real phone, or any other browser.
+
+## 2027-01-08, a second review, at 79868ee
+
+Two bugs were found, both in the built page in Chromium. Nothing panicked, and no saved work was
+lost. The code is the same as at the review above, so its bug and its questions still stand.
+
+### Bug 1: the map moves in the middle of a drag, so a line ends in the wrong place
+
+- **Input, on a phone:** at 390 by 800 with touch, open `?valley=1` and drag dams from (67,25) to
+  (71,29) and from (57,64) to (64,64), in cells. Swipe the page up by 170 px, which shows the map and
+  both sliders together. Drag the tunnel from (60,68) to where (70,24) was as the drag began, a pixel
+  at a time, and lift. Run the day.
+- **Right answer:** the map keeps still, and the tunnel ends at (70,24). That's what the same drag
+  gives before the swipe: $202M, lit all day, and two stars. coach.css itself says that new advice
+  mustn't move the map during a drag.
+- **What it did:** the page jumped up or down by 9 px, which is over three cells, ten times in that
+  one drag. The tunnel ended at (70,27), for $197M, and the lights went out at 23:45. One more
+  movement of the finger before it lifts does put the end back under it. The page jumps at any scroll
+  from 145 to 220 px, and in Week too, and while a dam is drawn.
+- **On a laptop, with scrollbars that take up room:** at 1366 by 768, draw the same two dams. The map
+  slides 7.5 px to the left during the second, which ends at (65,64) and is 59 m tall, where 1440 by
+  900 gives (64,64) and 57 m. It also slides at 1280 by 720 and 1536 by 730.
+
+### Bug 2: the same wall is charged more when its line runs further over dry ground
+
+- **Input:** in valley 9, drag a dam from (87,16) to (90,19) and set it to 50 m. Then draw it along
+  the same line from (83,12) to (94,23), also at 50 m. The added ground is all above the crest, so the
+  wall has the same cells and crest, and the lake is the same.
+- **Right answer:** README.md charges $10,000 a meter for footing and $250 for each cubic meter of
+  wall. There's 566 m more footing and no more wall, so the second costs $5M or $6M more.
+- **What it did:** $32M and then $44M, which is $12M more. In valley 1 at 58 m, (66,27)-(72,27) is
+  $65M and (60,27)-(78,27) is $78M, where the footing adds $6M.
+- **Before it's fixed:** README.md also promises that a design's price never changes, and the atlas,
+  the weeks and players' saves all hold these prices. So the owner may prefer to change the wording.
+
+### For the owner to decide
+
+1. **A press on the chart doesn't set the clock to the time that's under it,** except in the middle.
+   At 390 by 800 in Week, a tap on Monday's dawn gives 02:13, and at 1440 by 900 a click gives 04:19.
+   In Day they give 05:43 and 05:52.
+2. **A phone on its side can't show the whole map.** At 844 by 390 the map is 552 px tall, and one
+   finger on it draws and doesn't scroll.
+3. **A dam's label can hide houses on a phone.** With bug 1's dams, Dam A's covers much of Kelthwaite.
+4. **With forced colors, as in Windows' high contrast, the rings are black with no rim.** During a run
+   of the ticket's winner, they can hardly be told from the tunnel's ends.
+
+### What was tried
+
+- **All 1,969 of the surveyor's designs,** for days and weeks, through the rules. Every line is long
+  enough to draw, no wall can be trimmed, and each week's design also wins the day. By a copy of the
+  hints' rule, a traced hint always quotes its own height. A tunnel between the lakes' deepest cells
+  wins in all but 20 weeks, such as valley 43's.
+- **5,670 random actions on the built page,** by mouse, finger and keys, starting from 189 of those
+  designs in nine window sizes. There was no error, sideways scroll, overflowing advice or label
+  outside the window, and the prices and the water always added up. But 65 of the 189 came out
+  differently when they were traced. Three were followed up, and the map had moved in each (bug 1).
+- **Leaving and coming back:** the browser's Back, with the page cached and not, after a change of
+  design or wind. Also storage that's refused altogether, Ctrl+Z after the focused button has gone or
+  while Help is open, and another valley during a run. All of those held.
+- **Not tried:** a real phone, any other browser, or a screen reader.
