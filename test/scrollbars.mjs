@@ -97,6 +97,18 @@ try {
     assert.equal(await game.text(".part-dam_b .height span"), "57 m tall, 350 m long");
     assert.equal(await game.text(".part-dam_b .price"), "$57M");
   }
+
+  // In each of these, the page comes to need its scrollbar during a drag, and then to do without.
+  for (const [width, height] of [[1366, 768], [1024, 768], [700, 1580]]) {
+    const game = await openGame(width, height);
+    assert(!(await game.hasScrollbar()));
+    await game.drawOnStillMap([67, 25], [71, 29]);
+    await game.drawOnStillMap([57, 64], [64, 64]);
+    assert(await game.hasScrollbar());
+    await game.drawOnStillMap([64, 64], [57, 60]);
+    await game.drawOnStillMap([71, 29], [63, 25]);
+    assert(!(await game.hasScrollbar()));
+  }
 } finally {
   call("Browser.close");
   await once(chromium, "exit");
