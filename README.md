@@ -7,7 +7,7 @@ It's written in Stet, whose pages are experimental, and it has only been tried i
 
     stet run --watch    # serves it at http://127.0.0.1:8080
     stet test           # needs Node 22.15 or later, and Chromium
-    stet test --scripts # also looks for the rings in screenshots, and needs Python 3
+    stet test --scripts # also looks at screenshots and real scrollbars, and needs Python 3
     stet prove
     slow/atlas.sh       # checks all 999 valleys and their weeks as JavaScript, in about ten minutes
 
@@ -160,6 +160,12 @@ less supplies.
 ground it was made on.
 - Only tested: site/src/rules/atlas.csv pins the ground, houses and targets of all 999, and the
   surveyor's design wins in each. The weeks' designs and prices are in weeks.csv beside it.
+
+**The map keeps its place and its size from the start of a drag to its end,** unless the player
+scrolls or pinches. So a scrollbar that takes up room is always there, and the page doesn't get
+shorter until the drag is over.
+- Only tested: in windows from a small phone's to a laptop's, from the top of the page to its end, and
+  with scrollbars that take up room.
 
 The look of the terrain, the prices, the stars, trimming, saving and everything on the screen are
 only tested. A valley is kept only if the surveyor finds a design that works there, which is checked

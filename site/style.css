@@ -13,6 +13,9 @@
   --alarm: #ff8585;
 }
 
+/* A scrollbar that came and went with the cards would move the map in the middle of a drag. */
+:root:not(:has(:modal)) { overflow-y: scroll }
+
 body { background: var(--night) }
 
 /* The map is as wide as it can be while all of the page still fits in the window. */

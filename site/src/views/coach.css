@@ -5,6 +5,8 @@
   gap: 12px;
   align-items: center;
   height: 60px;
+  /* Nor may the browser scroll the page to follow its words, which move as their lines change. */
+  overflow-anchor: none;
   padding: 0 14px;
   border-radius: 10px 10px 0 0;
   background: color-mix(in srgb, var(--tone) 15%, var(--panel));
