@@ -5,6 +5,7 @@ import test_tabs { BoundingBox, BrowserTab, TestColor, browser_only, css }
 import ./player { deep_tunnel, draw, high_dam, open_game, pull }
 import ./rings { dams_at_edges, lake_rings, pond_rings, slanting_dam, windows }
 import ./rules/gorge { line }
+import ./rules/span { Span }
 
 with test_tabs
 with Screenshots = process("screenshots.py")
@@ -17,8 +18,8 @@ port Screenshots {
 // A pond's ring has a rim that's thinner than a pixel, which only a sharper screen shows as white.
 const sharpness = 2.0
 
-fn open_sharp(window: (Int, Int)) -> BrowserTab {
-  tab = open_game()
+fn open_sharp(window: (Int, Int), span: Span = :day) -> BrowserTab {
+  tab = open_game("/?run={span.name}")
   tab.resize(window.0, window.1, pixel_ratio: sharpness)
 
   // The pulse round a far outlet is orange too, and this keeps it clear of the ring.
@@ -77,10 +78,11 @@ test "a lake's ring and its pond's smaller one can be seen, during the drag and 
 test "a ring can be seen whole on any edge of the map" {
   browser_only()
   set_time_limit(120s)
-  tab = open_sharp(each(windows))
-  for index, (dam, _) in dams_at_edges {
+  span = each(Span.all)
+  tab = open_sharp(each(windows), span: span)
+  for index, (dam, outlet) in dams_at_edges {
     draw(tab, dam)
-    expect count_rings_seen(tab, "edge-{index}") == 1
+    expect lake_rings(tab) == [outlet] and count_rings_seen(tab, "{span.name}-edge-{index}") == 1
     tab.click("Clear")
   }
 }
