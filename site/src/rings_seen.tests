@@ -6,6 +6,7 @@ import ./player { deep_tunnel, draw, high_dam, open_game, pull }
 import ./rings { dams_at_edges, lake_rings, pond_rings, slanting_dam, windows }
 import ./rules/gorge { line }
 import ./rules/span { Span }
+import ./wind { set_wind }
 
 with test_tabs
 with Screenshots = process("screenshots.py")
@@ -18,8 +19,8 @@ port Screenshots {
 // A pond's ring has a rim that's thinner than a pixel, which only a sharper screen shows as white.
 const sharpness = 2.0
 
-fn open_sharp(window: (Int, Int), span: Span = :day) -> BrowserTab {
-  tab = open_game("/?run={span.name}")
+fn open_sharp(window: (Int, Int)) -> BrowserTab {
+  tab = open_game()
   tab.resize(window.0, window.1, pixel_ratio: sharpness)
 
   // The pulse round a far outlet is orange too, and this keeps it clear of the ring.
@@ -78,11 +79,44 @@ test "a lake's ring and its pond's smaller one can be seen, during the drag and 
 test "a ring can be seen whole on any edge of the map" {
   browser_only()
   set_time_limit(120s)
-  span = each(Span.all)
-  tab = open_sharp(each(windows), span: span)
+  tab = open_sharp(each(windows))
   for index, (dam, outlet) in dams_at_edges {
     draw(tab, dam)
-    expect lake_rings(tab) == [outlet] and count_rings_seen(tab, "{span.name}-edge-{index}") == 1
+    for span in Span.all {
+      tab.click(span.label)
+      expect lake_rings(tab) == [outlet] and count_rings_seen(tab, "{span.name}-edge-{index}") == 1
+    }
+
+    tab.click("Clear")
+  }
+}
+
+// Pairs of dams that spill near the two ends of an edge, and their outlets.
+const dams_at_corners = [
+  ([line(17, 95, 0, 95), line(114, 95, 134, 95)], [(7, 95), (134, 95)]),
+  ([line(5, 7, 25, 0), line(124, 7, 100, 0)], [(20, 0), (117, 0)]),
+]
+
+test "no panel or control beside the map hides a ring, in any layout of a day or a week" {
+  browser_only()
+  set_time_limit(120s)
+  tab = open_sharp((1000, 700))
+
+  // This brings up a button, which is just under the week's map in a wide window.
+  tab.click("Week")
+  set_wind(tab, "Monday", 0)
+  for (dams, outlets) in dams_at_corners {
+    for dam in dams { draw(tab, dam) }
+
+    for (width, height) in [(390, 800), (700, 800), (1000, 700)] {
+      tab.resize(width, height, pixel_ratio: sharpness)
+      for span in Span.all {
+        tab.click(span.label)
+        expect lake_rings(tab) == outlets
+        expect count_rings_seen(tab, "{span.name}-row-{outlets[0].1}") == 2
+      }
+    }
+
     tab.click("Clear")
   }
 }

@@ -43,7 +43,10 @@ def square(name, left, top, size):
     # A pixel depends only on those above it and to its left. Each row gets a blank one in front.
     data, stride = zlib.decompress(packed), width * step + 1
     rows = [bytearray((left + size + 1) * step)]
-    for start in range(0, (top + size) * stride, stride):
+
+    # The first two guesses don't look up, so nothing above such a row matters.
+    first = max(y for y in range(top + 1) if y == 0 or data[y * stride] < 2)
+    for start in range(first * stride, (top + size) * stride, stride):
         guess, above = GUESSES[data[start]], rows[-1]
         row = bytearray(step) + data[start + 1 : start + 1 + (left + size) * step]
         for i in range(step, len(row)):
