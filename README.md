@@ -83,10 +83,9 @@ for every rule below:
 - Proved: a full lake is in one piece, and exactly as high as an outlet on its shore. Water can run
   from there off the map without climbing above that level, and no way out is lower. A lake never
   rises above that level during a day or a week.
-- Only tested, and only in Day: that each lake and pond has a ring on its outlet, and that a player
-  can see it. In screenshots at a desktop's size and a phone's, each ring has to be orange with a
-  white rim all the way round: during a drag, on all four edges, by night and by day.
-- A known bug: in Week, a ring on the map's bottom edge is partly hidden (REVIEWS.md).
+- Only tested: that each lake and pond has a ring on its outlet, and that a player can see it. In
+  screenshots at a desktop's size and a phone's, each ring has to be orange with a white rim all the
+  way round: on all four edges in Day and in Week, and in Day during a drag, by night and by day.
 
 **Water moved between the lakes is conserved in whole units,** which are cubic meters.
 - Proved: at every minute the two lakes hold the same total, and neither has more than its capacity.

@@ -1,5 +1,7 @@
 .map {
   position: relative;
+  /* A ring on an edge hangs over the panels beside the map. */
+  z-index: 1;
   container-type: inline-size;
   user-select: none;
   aspect-ratio: 3 / 2;
