@@ -149,6 +149,37 @@ test "a change stops a run, and a week that's lost for want of wind says so" {
   expect reading(tab)[1] == "0 of 14,245 MWh" and upper(tab) == "0 m³"
 }
 
+test "lakes that win the usual week aren't blamed for a windless Monday" {
+  set_time_limit(120s)
+  tab = open_game("/?valley=51&run=week")
+  build(tab, (line(14, 50, 23, 50), 74), (line(84, 34, 84, 40), 36), line(20, 49, 83, 36))
+  set_wind(tab, "Monday", 0)
+  finish_week(tab)
+  expect advice(tab) == "Lit 108 h 0 min of 126 h, first out Monday 06:00"
+  expect says(tab, "There was too little wind")
+  set_every_night(tab, 0)
+  finish_week(tab)
+  expect says(tab, "There was too little wind") and reading(tab)[1] == "0 of 11,760 MWh"
+  tab.click(usual_wind)
+  finish_week(tab)
+  expect record(tab) == (2, "Best so far: $231M")
+}
+
+test "a calmer night is blamed before the drop, unless a lake has stopped the pumps" {
+  set_time_limit(120s)
+  tab = open_game("/?valley=100&run=week")
+  build(tab, (line(60, 44, 75, 59), 119), (line(17, 29, 20, 26), 49), line(70, 53, 19, 28))
+  set_wind(tab, "Monday", 2)
+  finish_week(tab)
+  expect advice(tab) == "Lit 119 h 46 min of 126 h, first out Monday 19:50"
+  expect says(tab, "There was too little wind")
+  tab.click(usual_wind)
+  set_wind(tab, "Tuesday", 0)
+  finish_week(tab)
+  expect advice(tab) == "Lit 110 h 14 min of 126 h, first out Tuesday 18:33"
+  expect says(tab, "The lakes came too near to one level")
+}
+
 test "Undo and Redo pass over a change of wind" {
   set_time_limit(120s)
   tab = open_game("/?valley=1&run=week")
