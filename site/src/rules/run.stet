@@ -89,11 +89,20 @@ pub type Cause = too_little_drop | full_upper(Int) | drained_lower(Int) | too_li
 // The pumps last stopped on the night of the blackout, or on any night before it.
 pub fn Run.cause(self, plant: Plant, usual_winds: [Wind], blackout: Int) -> Cause {
   require usual_winds.size == @days.size
+  require @days.all(day => day.water.size == midnight + 1)
 
-  // The wind is only blamed if there was less than usual, and then the tunnel never is.
+  // The wind is blamed exactly if there was less than usual and no lake stopped the pumps.
   spec was_calmer = any i in 0..=@locate(blackout).0 { @days[i].wind < usual_winds[i] }
-  claim if result == :too_little_wind { was_calmer }
-  claim if result == :losses { not was_calmer }
+  spec was_stopped = any i in 0..=@locate(blackout).0 {
+    @days[i].water[dawn].upper == plant.upper.capacity() or @days[i].water[dawn].lower == 0
+  }
+
+  claim (result == :too_little_wind) == (was_calmer and not was_stopped)
+
+  // Otherwise too little drop comes first, and the tunnel last.
+  spec is_level = plant.drop(@water(blackout)) < least_drop
+  claim (result == :too_little_drop) == (is_level and result != :too_little_wind)
+  claim (result == :losses) == not (was_calmer or was_stopped or is_level)
 
   last_night = @locate(blackout).0
   if plant.drop(@water(blackout)) < least_drop { return :too_little_drop }

@@ -99,6 +99,25 @@ test "too little drop is blamed before a lake that stopped the pumps" {
   expect calmer.first_blackout().map(time => calmer.cause(plant, [6], time)) == :too_little_drop
 }
 
+// No lakes could have helped, whatever their sizes and however near they are to one level.
+test "a first night whose wind has been taken away is always what's blamed" (
+  floor: u8,
+  areas: (u8, u8),
+  later: [u8; 6],
+) {
+  plant = Plant {
+    upper: tank(Int(floor), 1 + 200 * Int(areas.0), 300),
+    lower: tank(0, 1 + 200 * Int(areas.1), 100),
+    efficiency: 900,
+  }
+
+  winds: List<Wind> =
+    List.filled_by(7, night => if night == 0 { 0 } else { Int(later[night - 1]) % 7 })
+  run = run_days(plant, 100, winds)
+  expect run.first_blackout() == dawn
+  expect run.cause(plant, Span.week.winds(each(1, 2, 3)), dawn) == :too_little_wind
+}
+
 // The rules as one loop over the week's minutes, for two tanks. It gives the water that's uphill
 // after each minute, and the minutes in which the town went without.
 fn plain_week(upper: Tank, lower: Tank, peak: Int, winds: [Int]) -> (List<Int>, List<Int>) {
