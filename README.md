@@ -45,9 +45,9 @@ A single day's is always 3.
 - After a blackout no water moves until midnight, and the town stays dark until it's tried again at
   dawn. Only a week with no blackout wins.
 - The town asks nothing of the lakes before dawn, so a night with no wind is no blackout in itself.
-- A lost week's remedy is for its first blackout. Too little drop comes first, and then the lake that
-  last stopped the pumps, which is the upper if both did. If neither ever did, it's too little wind
-  if any night before that blackout is set below the usual, and otherwise the tunnel.
+- A lost week's remedy is for its first blackout. It's too little wind if a night before then is set
+  below the usual, and neither lake has stopped the pumps. Otherwise too little drop comes first, then
+  the lake that last stopped the pumps, which is the upper if both did, and then the tunnel.
 - The week has its own stars, budget, best price, kept design and hints, under the day's rules. Its
   chart only forecasts once a week has been run to its end, and the day's once a day has.
 - The surveyor's design for the week has no slack: a meter off either dam brings a blackout. Where
@@ -117,9 +117,10 @@ by water that the week's wind lifted.**
 are what they were before the wind could be set.**
 - Proved: setting a night changes that night alone, to the figure that was chosen, and no night is
   above 6. A single day's wind is 3 whatever is set. Each day of a run has the wind that it was given.
-- Proved: too little wind is only blamed if a night before the blackout is set below the usual. After
-  such a night the tunnel is never blamed, but a lake or the drop still can be, even with no wind at
-  all. Choosing among those is only tested.
+- Proved: too little wind is blamed exactly when a night before the blackout is set below the usual,
+  and no dawn until then found the upper lake full or the lower one drained. Otherwise the drop is
+  blamed exactly when it's under 10 m at the blackout, and the tunnel only when nothing else can be.
+  Which lake is blamed, and for which night, is only tested.
 - Only tested: that the controls, the chart, the forecast and the advice all get the same wind, that
   a reload or another valley resets it, and that the results are what they were before.
 

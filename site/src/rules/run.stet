@@ -86,7 +86,7 @@ pub fn Run.megawatt_hours(self, peak: Megawatts, until: Int) -> Int {
 // What a blackout is put down to. A lake comes with the day on which it stopped the pumps.
 pub type Cause = too_little_drop | full_upper(Int) | drained_lower(Int) | too_little_wind | losses
 
-// The pumps last stopped on the night of the blackout, or on any night before it.
+// Only the night of the blackout and those before it count.
 pub fn Run.cause(self, plant: Plant, usual_winds: [Wind], blackout: Int) -> Cause {
   require usual_winds.size == @days.size
   require @days.all(day => day.water.size == midnight + 1)
@@ -105,16 +105,22 @@ pub fn Run.cause(self, plant: Plant, usual_winds: [Wind], blackout: Int) -> Caus
   claim (result == :losses) == not (was_calmer or was_stopped or is_level)
 
   last_night = @locate(blackout).0
+  stop = @last_stop(plant, last_night)
+  for index in 0..=last_night {
+    if stop is none and @days[index].wind < usual_winds[index] { return :too_little_wind }
+  }
+
   if plant.drop(@water(blackout)) < least_drop { return :too_little_drop }
+  stop else :losses
+}
+
+// The lake that last stopped the pumps, on this night or an earlier one.
+fn Run.last_stop(self, plant: Plant, last_night: Int) -> Cause? {
   for index in reverse 0..=last_night {
     at_dawn = @days[index].water[dawn]
     if at_dawn.upper == plant.upper.capacity() { return :full_upper(index) }
     if at_dawn.lower == 0 { return :drained_lower(index) }
   }
 
-  for index in 0..=last_night {
-    if @days[index].wind < usual_winds[index] { return :too_little_wind }
-  }
-
-  :losses
+  none
 }
