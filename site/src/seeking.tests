@@ -63,3 +63,56 @@ test "a drag past either end reaches it, and then the arrow keys move a minute" 
     expect reading(tab)[0] == "Sunday {time}"
   }
 }
+
+// The line that marks the clock's time has to be under the pointer.
+fn expect_clock_at(tab: BrowserTab, x: F64) {
+  now = tab.bounding_box(css(".now"))
+  expect (now.x + now.width / 2.0).is_near(tab.bounding_box(chart).x + x, 1.0)
+}
+
+test "the clock follows a mouse or a finger to within a pixel, from one end of the chart to the other" {
+  set_time_limit(240s)
+  (width, height) = each((320, 568), (700, 800), (2560, 1440))
+  tab = open_winner(width, height)
+  for span in Span.all {
+    tab.click(span.label)
+    end = across(tab, span, span.minutes()).floor()
+
+    // The first is where the slider already is, and some others are just beside the one before.
+    for x in [0.0, 3.0, 40.0, 36.0, (end / 2.0).round(), end - 6.0, end - 1.0] {
+      press(tab, x)
+      tab.pointer_up()
+      expect_clock_at(tab, x)
+    }
+
+    tab.pointer_down()
+    for x in [end - 30.0, 50.0, 1.0] {
+      tab.point_at(chart, x, 30.0)
+      expect_clock_at(tab, x)
+    }
+
+    tab.pointer_up()
+    for x in [2.0, 30.0, 34.0, end - 2.0] {
+      tab.finger_down(chart, x, 30.0)
+      tab.finger_up()
+      expect_clock_at(tab, x)
+    }
+
+    for (from, to) in [(60.0, end - 20.0), (5.0, -12.0)] {
+      tab.click("Edit design")
+      tab.finger_down(chart, from, 30.0)
+      tab.finger_move(chart, to, 30.0)
+      tab.finger_up()
+      expect_clock_at(tab, max(to, 0.0))
+    }
+  }
+}
+
+test "a swipe up from the chart scrolls a phone" {
+  set_time_limit(120s)
+  tab = open_winner(390, 800)
+  tab.finger_down(chart, 100.0, 30.0)
+  tab.finger_move(chart, 100.0, -120.0)
+  tab.finger_up()
+  expect tab.bounding_box(css("html")).y < -100.0
+}
