@@ -56,7 +56,8 @@ A single day's is always 3.
 - The surveyor gave up on the week in 29 valleys: 11, 117, 121, 146, 186, 198, 209, 244, 297, 303,
   343, 351, 471, 515, 519, 543, 548, 585, 627, 651, 710, 737, 750, 791, 798, 803, 838, 931 and 963.
   Nobody has shown that those can be won.
-- A pixel of the week's chart is several minutes, and the arrow keys move the clock by one.
+- A press or a drag on either chart sets the clock to the time that's drawn under the pointer. A pixel
+  of the week's is several minutes, and the arrow keys move the clock by one.
 
 ### Changing the wind
 

@@ -27,9 +27,24 @@
 svg { display: block; width: 100%; height: 76px; overflow: visible }
 svg * { vector-effect: non-scaling-stroke }
 
-/* The slider lies unseen over the chart, so dragging on the chart moves the clock. */
-input { position: absolute; inset: 0; width: 100%; height: 100%; opacity: 0; cursor: ew-resize }
+/* The slider lies unseen over the chart, so dragging on the chart moves the clock. The middle of its
+   thumb stops half a thumb short of each end, so it overhangs the chart by that much. */
+input {
+  --thumb: 16px;
+  position: absolute;
+  inset: 0 calc(var(--thumb) / -2);
+  width: calc(100% + var(--thumb));
+  max-width: none;
+  height: 100%;
+  opacity: 0;
+  cursor: ew-resize;
+}
+
 input:disabled { cursor: default }
+
+/* A press on the thumb would pick it up, and not move it to the pointer. */
+input::-webkit-slider-thumb { width: var(--thumb); pointer-events: none }
+input::-moz-range-thumb { width: var(--thumb); pointer-events: none }
 
 .night { fill: #121c28 }
 .wanted { fill: var(--line) }

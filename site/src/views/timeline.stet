@@ -52,6 +52,7 @@ pub view Timeline() {
         disabled={playback.outcome is none}
         value={playback.minute else 0}
         on.input={playback.seek(value)}
+        on.pointerdown={show_start(event)}
       />
       if game.span == :day {
         <div class="hours">
@@ -61,6 +62,11 @@ pub view Timeline() {
     </div>
     if game.span == :week { <Winds/> }
   </section>
+}
+
+// The slider rests at 0 until there's a time to show, so a press on the very start sends no input.
+fn show_start(event: PointerEvent) {
+  if event.button == 0 and playback.minute is none { playback.seek(0) }
 }
 
 view Reading() {
