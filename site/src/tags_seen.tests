@@ -1,8 +1,13 @@
 // Where the map's tags are on the screen.
 import test_tabs { BoundingBox, BrowserTab, css }
-import ./player { draw_scheme, map, open_game }
+import ./player { draw, draw_scheme, map, open_game }
+import ./rules/design { Design, Line, dam_parts }
+import ./rules/gorge { line }
 import ./rules/grid { Spot, columns }
+import ./rules/spill { spill_of }
 import ./rules/valley { Valley }
+import ./rules/wall { bank_to_bank }
+import ./rings { dams_at_edges }
 
 with test_tabs
 
@@ -45,4 +50,61 @@ test "no hint's tag hides a house of Alderthwaite on a phone" {
   tab.resize(390, 800)
   tab.click("Hints")
   expect tab.count(tags) == 2 and hidden_houses(tab, Valley(18)) == 0
+}
+
+fn ends(path: Line) -> List<Spot> { [path.from, path.to] }
+
+// Draws the first dam, and gives the spots that each of its tags may be beside.
+fn draw_dam(tab: BrowserTab, valley: Valley, dam: Line) -> List<List<Spot>> {
+  draw(tab, dam)
+  works = valley.build(Design { dam_a: bank_to_bank(valley.terrain, dam) })
+  lake = works.lake(:dam_a) else panic("this dam holds a lake")
+  var things: List<List<Spot>> = [ends(dam)]
+  if spill_of(works, :dam_a) is some(:saddle(500..) | :off_map(500..)) {
+    things.push([Spot.of_cell(lake.outlet())])
+  }
+
+  things
+}
+
+// There has to be a tag for each of these things, in this order, within two lines of one of its
+// spots.
+fn expect_clear_tags(tab: BrowserTab, valley: Valley, things: [List<Spot>]) {
+  for (width, height) in [(320, 568), (390, 800), (700, 800), (1440, 900)] {
+    tab.resize(width, height)
+    (frame, boxes) = (tab.bounding_box(map), tab.bounding_boxes(tags))
+    others = tab.bounding_boxes(css(".key, .scale, .ring"))
+    expect boxes.size == things.size and hidden_houses(tab, valley) == 0
+    expect not tab.overflows_horizontally(tags)
+    for index, box in boxes {
+      expect box.x >= frame.x and box.x + box.width <= frame.x + frame.width
+      expect box.y >= frame.y and box.y + box.height <= frame.y + frame.height
+      expect box.height >= 13.0 and not (boxes[..index] + others).any(other => other.overlaps(box))
+      expect things[index].any(spot => box.overlaps(around(frame, spot, 2.0 * box.height)))
+    }
+  }
+}
+
+test "the tags of hints and dams are clear and beside them, in a window of any size" {
+  set_time_limit(240s)
+  valley = Valley(each(1, 18, 19, 642))
+  tab = open_game("/?valley={valley.number}")
+  if valley.number != 1 { tab.click("Hints") }
+  lines = dam_parts.filter_map(part => valley.benchmark.design.line(part))
+  expect_clear_tags(tab, valley, lines.map(ends))
+  expect_clear_tags(tab, valley, [ends(lines[1])] + draw_dam(tab, valley, lines[0]))
+}
+
+test "so are the tags of dams and outlets at the map's edges, beside its key and among houses" {
+  set_time_limit(240s)
+  valley = Valley(1)
+  tab = open_game()
+  tab.click("Hints")
+  awkward = [
+    line(17, 95, 0, 95), line(114, 95, 134, 95), line(100, 30, 57, 64), line(46, 33, 50, 56),
+  ]
+  for dam in awkward + dams_at_edges.map(((path, _)) => path) {
+    expect_clear_tags(tab, valley, draw_dam(tab, valley, dam))
+    tab.click("Clear")
+  }
 }
