@@ -73,8 +73,8 @@ have a record of its own is a question for the owner.
 
 ## The rules, and what's proved
 
-The proofs cover the answers that the code in site/src/rules/ gives. Three things are only tested,
-for every rule below:
+The proofs cover the answers that the code in site/src/rules/ and site/src/tags.stet gives. Three
+things are only tested, for every rule below:
 - That this code always gives an answer, and never crashes or hangs.
 - That the page gives it the valley, design and wind that are on the screen, and shows its answer.
 - Which cells a dam's wall stands on, and how high its crest is. Given those, it's proved that the
@@ -168,6 +168,15 @@ shorter until the drag is over.
 - Only tested: in windows from a small phone's to a laptop's, from the top of the page to its end, and
   with scrollbars that take up room.
 
+**No tag of a hint, a dam or an outlet hides a house.** A tag goes beside an end of its line, or beside
+its outlet, and also keeps off the rings, the dams' and hints' ends, the key and the scale.
+- A limit: a tag that has no such place within about two lines of text is left out. The hint, the dam
+  or the ring is still drawn.
+- Proved: each place that's chosen for a tag is wholly on the map, and covers no house or other tag.
+- Only tested: that tags are shown at all, fit their words, and are drawn in those places, beside what
+  they name and off the rings, the key and the scale. Before anything is drawn, both hints have room
+  for theirs in all 999 valleys, in windows that are 320, 390 and 1440 pixels wide.
+
 The look of the terrain, the prices, the stars, trimming, saving and everything on the screen are
 only tested. A valley is kept only if the surveyor finds a design that works there, which is checked
 each time one is made.
@@ -205,4 +214,5 @@ extra/gestures, since they pan with a drag and here a drag draws. A pinch is lef
 leaves out toasts, since advice has to stay in view while a design is mended. The Day and Week
 switch is the look's segmented buttons and not widgets/tabs, since it has no panel of its own. A
 night's wind is the browser's own select and not widgets/menus' Select, since its options need no
-markup, and a phone then offers its own picker.
+markup, and a phone then offers its own picker. The tags don't use widgets/floating, which keeps a box
+in the window but can't keep it off the houses.

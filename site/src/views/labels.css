@@ -1,3 +1,4 @@
+/* tags.stet keeps the tags clear of the names, the rings, the key and the scale, by these sizes. */
 .labels {
   position: absolute;
   inset: 0;
@@ -8,7 +9,7 @@
   pointer-events: none;
 }
 
-.pin, .pin > span, .key, .scale { position: absolute }
+.pin, .pin > span, .tag, .key, .scale { position: absolute }
 
 .place {
   translate: -50% 0.5em;
@@ -19,15 +20,14 @@
 }
 
 .tag {
-  translate: 1em -50%;
-  padding: 0 0.5em;
+  display: grid;
+  place-content: center;
   border-radius: 0.35em;
   background: rgb(20 30 42 / 0.82);
   color: white;
   font-weight: 600;
 }
 
-.tag.flipped { translate: calc(-100% - 1em) -50% }
 .tag.hint { background: var(--lamp); color: #2a1f00 }
 .tag.outlet { background: var(--outlet); color: #2a1200 }
 

@@ -1,23 +1,37 @@
 // Words on the map. They're markup and not paint, so they stay legible at any size.
+import browser
 import /site/src/game
 import /site/src/hints
 import /site/src/playback
-import /site/src/rules/design { Line, Part, dam_parts }
+import /site/src/rules/design { Part, dam_parts }
 import /site/src/rules/grid { Spot, columns, rows }
+import /site/src/rules/room { map_height, map_width }
 import /site/src/rules/spill { spill_of }
 import /site/src/steering
+import /site/src/tags { Tag, name_spot, place_tags }
 import /site/src/words
 
+// The size of the labels' type in ticks. It's larger on a small map, and none until it's measured.
+var em: Int? = none
+
+live placed: List<Tag> = if @em is some(em) {
+  place_tags(game.valley.settlements, game.draft, game.works, hints.lines, em)
+} else {
+  []
+}
+
+fn measure(labels: HTMLElement) {
+  pixels = window.get_computed_style(labels).font_size.strip_suffix("px")?.to_float() else return
+  @em = (pixels * F64(map_width) / labels.get_bounding_client_rect().width).ceil().to_int()
+}
+
 pub view Labels() {
-  <div class="labels">
+  <div class="labels" on.mount={ResizeObserver(_ => measure(element)).observe(element)}>
     for place in game.valley.settlements key place.name {
-      south = place.houses.map(house => house.y).max() else continue
-      <Pin spot={Spot { x: place.center.x, y: south }}><span class="place">{place.name}</span></Pin>
+      <Pin spot={name_spot(place)}><span class="place">{place.name}</span></Pin>
     }
-    for index, line in hints.lines key index {
-      <Tag spots={[line.from, line.to]} kind="hint">"Try a dam here"</Tag>
-    }
-    for part in dam_parts { <DamTags part={part}/> }
+    for part in dam_parts { <Pulse part={part}/> }
+    for index, tag in @placed key index { <PlacedTag tag={tag}/> }
     <div class="key">
       <span class="ring"></span>"Lowest outlet"
       <span class="ground">
@@ -41,30 +55,37 @@ pub view Labels() {
   </div>
 }
 
-view DamTags(part: Part) {
+// An outlet that's away from its dam is easy to overlook.
+view Pulse(part: Part) {
   lake = game.works.lake(part) else return
-  line = game.draft.line(part) else return
 
-  <Tag spots={[line.from, line.to]} kind="lake">
-    "{part.label} · {words.height(playback.level_behind(part) else lake.level)}"
-  </Tag>
-
-  // An outlet that's far from its dam is easy to overlook.
-  if spill_of(game.works, part) is some(:saddle(meters) | :off_map(meters)) {
-    outlet = Spot.of_cell(lake.outlet())
-    <div class="cropped"><Pin spot={outlet}><span class="pulse"></span></Pin></div>
-    if meters >= 500 { <Tag spots={[outlet]} kind="outlet">"Spills here"</Tag> }
+  if spill_of(game.works, part) is some(:saddle(_) | :off_map(_)) {
+    <div class="cropped">
+      <Pin spot={Spot.of_cell(lake.outlet())}><span class="pulse"></span></Pin>
+    </div>
   }
 }
 
-// A tag goes to the east of its spots, unless that would run off the map.
-view Tag(spots: [Spot], kind: Literal, children: view()) {
-  is_flipped = spots.any(spot => spot.x > columns * 3 / 4)
-  beside = spots.max_by(spot => if is_flipped { -spot.x } else { spot.x }) else return
-
-  <Pin spot={beside}>
-    <span class="tag {kind}" class.flipped={is_flipped and beside.x > columns / 4}>children()</span>
-  </Pin>
+view PlacedTag(tag: Tag) {
+  <span
+    class="tag"
+    class.hint={tag.subject == :hint}
+    class.lake={tag.subject is :lake(_)}
+    class.outlet={tag.subject == :outlet}
+    style.left="{F64(tag.area.left) * 100.0 / F64(map_width)}%"
+    style.top="{F64(tag.area.top) * 100.0 / F64(map_height)}%"
+    style.width="{F64(tag.area.width) * 100.0 / F64(map_width)}%"
+    style.height="{F64(tag.area.height) * 100.0 / F64(map_height)}%"
+  >
+    match tag.subject {
+      :hint => "Try a dam here"
+      :lake(part) => if (playback.level_behind(part) else game.works.lake(part)?.level)
+          is some(level) {
+        "{part.label} · {words.height(level)}"
+      }
+      :outlet => "Spills here"
+    }
+  </span>
 }
 
 view Pin(spot: Spot, children: view()) {
