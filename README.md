@@ -66,10 +66,8 @@ isn't a step for Undo. A changed night has an asterisk, and "Usual wind" puts al
 a reload or another valley, since the wind belongs to the tab and isn't saved.
 
 **A week that's lit under a changed wind only earns stars and a best price if the design would light
-the usual week too.** If it wouldn't, the advice says when the lights would go out. The ticket asked
-for them in any week that's lit to its end, but a kept design has to light its valley all week
-(below), and one that needs a gale would replace the real best for good. Whether such a week should
-have a record of its own is a question for the owner.
+the usual week too.** If it wouldn't, it earns nothing and has no record of its own, and the advice
+says when the lights would go out.
 
 ## The rules, and what's proved
 
@@ -185,8 +183,12 @@ each time one is made.
 
 - A day starts with the lower lake full and the upper one drained. Both are judged full for flooding.
 - A tunnel can't drain water that lies below its mouths, or behind a rise in the lake's bed.
-- A dam is 5 to 120 m tall. It costs $10,000 a meter for its footing and $250 for each cubic meter
-  of wall, and it can't run through a house. A tunnel costs $40,000 a meter, along and down.
+- A dam is 5 to 120 m tall, and it can't run through a house. Each meter of its line costs $10,000 for
+  footing, and $250 for each square meter of the wall's average cross-section. That's averaged over
+  every cell of the line, including both ends and any that are above the crest. So the same wall costs
+  more on a longer line, by more than its footing: in valley 9 at 50 m, (87,16)-(90,19) is $32M and
+  (83,12)-(94,23) is $44M.
+- A tunnel costs $40,000 a meter, along and down.
 - Each way, the machines lose 10% of the energy, and the tunnel 1% for each kilometer. The turbines
   need a drop of 10 m. Once the lights are out they stay out for the rest of the day.
 - A dam only has to touch its lake, so one long wall can hold both lakes while the other is a token.

@@ -1,5 +1,8 @@
 # Reviews
 
+The ticket "Keep the map still under my finger" dealt with all three bugs below, with the first
+review's questions 1 and 2, and with the second's 1 and 3. The other questions are still open.
+
 ## 2027-01-08, at b6a616b
 
 One small bug was found. No lost work or wrong figure was found in ordinary play.
