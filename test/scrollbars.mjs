@@ -10,14 +10,16 @@ import { extname, join } from "node:path";
 
 const types = { ".html": "text/html", ".js": "text/javascript", ".css": "text/css" };
 const server = createServer((request, response) => {
-  const path = new URL(request.url, process.env.URL).pathname.replace(/\/$/, "/index.html");
+  const path = new URL(request.url, origin).pathname.replace(/\/$/, "/index.html");
   try {
     const body = readFileSync(join(process.env.SITE, path));
     response.writeHead(200, { "content-type": types[extname(path)] ?? "text/plain" }).end(body);
   } catch {
     response.writeHead(404).end();
   }
-}).listen(process.env.PORT, "127.0.0.1");
+}).listen(0, "127.0.0.1");
+await once(server, "listening");
+const origin = `http://127.0.0.1:${server.address().port}`;
 
 // It opens nothing but this site, and its own sandbox won't start as root.
 const profile = mkdtempSync(join(tmpdir(), "scrollbars-"));
@@ -61,7 +63,7 @@ async function openGame(width, height) {
 
   const device = { width, height, deviceScaleFactor: 1, mobile: false };
   await send("Emulation.setDeviceMetricsOverride", device);
-  await send("Page.navigate", { url: `${process.env.URL}/?valley=1` });
+  await send("Page.navigate", { url: `${origin}/?valley=1` });
   while (!(await ask(`document.querySelector("#works") != null`)));
 
   const frame = () => ask(`document.querySelector("#works").getBoundingClientRect().toJSON()`);
