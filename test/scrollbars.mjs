@@ -21,13 +21,20 @@ const server = createServer((request, response) => {
 await once(server, "listening");
 const origin = `http://127.0.0.1:${server.address().port}`;
 
-// It opens nothing but this site, and its own sandbox won't start as root.
+// As in the page tests, Chromium keeps its sandbox unless whoever runs this has asked otherwise.
+const sandboxFlags = process.env.STET_NO_BROWSER_SANDBOX === "1" ? ["--no-sandbox"] : [];
 const profile = mkdtempSync(join(tmpdir(), "scrollbars-"));
 const chromium = spawn(
   process.env.CHROME_PATH ?? "chromium",
-  ["--headless", "--no-sandbox", "--remote-debugging-pipe", `--user-data-dir=${profile}`],
+  ["--headless", ...sandboxFlags, "--remote-debugging-pipe", `--user-data-dir=${profile}`],
   { stdio: ["ignore", "ignore", "ignore", "pipe", "pipe"] },
 );
+
+// If Chromium quits, its pipes break, and this is the answer to any call that's waiting.
+const quit = once(chromium, "exit").then(() => ({
+  error: new Error("Chromium quit. As root, it only starts with STET_NO_BROWSER_SANDBOX=1."),
+}));
+for (const pipe of chromium.stdio.slice(3)) pipe.on("error", () => {});
 
 // The DevTools protocol's messages are JSON, and each ends with a zero byte.
 const waiting = [];
@@ -42,6 +49,7 @@ async function call(method, params, sessionId) {
   const { result, error } = await new Promise((resolve) => {
     const id = waiting.push(resolve) - 1;
     chromium.stdio[3].write(JSON.stringify({ id, method, params, sessionId }) + "\0");
+    quit.then(resolve);
   });
   assert.ifError(error);
   return result;
@@ -112,8 +120,7 @@ try {
     assert(!(await game.hasScrollbar()));
   }
 } finally {
-  call("Browser.close");
-  await once(chromium, "exit");
+  await Promise.allSettled([call("Browser.close"), quit]);
   server.close();
   rmSync(profile, { recursive: true, force: true, maxRetries: 5 });
 }
