@@ -1,11 +1,12 @@
-import test_tabs { BrowserTab, css, role, wait }
+import test_tabs { css, role, wait }
 import ./player {
-  advice, card, total, color, dam_below_village, deep_tunnel, draw, draw_scheme, high_dam,
-  in_high_lake, in_low_lake, low_dam, map, open_game, pixel, point, pull, shows_water,
+  advice, card, color, draw, draw_lines, in_high_lake, in_low_lake, map, open_game, pixel, point,
+  pull, shows_water, total,
 }
 import ./rules/design { Design }
-import ./rules/gorge { line }
+import ./rules/designs { dam_below_village, high_dam, low_dam, untuned_design }
 import ./rules/grid { Spot }
+import ./rules/samples { line }
 import ./rules/valley { Valley }
 import ./rules/wall { bank_to_bank }
 
@@ -85,7 +86,7 @@ test "a lake over the village fails the design, and its houses turn red" {
 test "the cards give each part's size and price, and those add up" {
   set_time_limit(120s)
   tab = open_game()
-  draw_scheme(tab)
+  draw_lines(tab, untuned_design)
   expect card(tab, :dam_a)
     == "Dam A $48M 51 m tall, 283 m long Holds 6.6 million m³. Spills over its crest."
       + " The surveyor's dam here is 50 m tall."
@@ -144,7 +145,7 @@ test "Undo takes back a drag, a run of height changes or a Clear, each as one st
 test "Undo goes back to a height that has won the day" {
   set_time_limit(120s)
   tab = open_game()
-  draw_scheme(tab)
+  draw_lines(tab, untuned_design)
   tab.type("Height of Dam B", "37")
   tab.type("Time of day", "1440")
   tab.type("Height of Dam B", "20")
@@ -158,7 +159,7 @@ test "Undo and Redo stop at every design that was run, or changed other than by 
   set_time_limit(240s)
   tab = open_game()
   tab.set_frame_rate(2)
-  draw_scheme(tab)
+  draw_lines(tab, untuned_design)
   var stops: List<Text> = [total(tab)]
   for index, interlude in Interlude.all {
     for height in [70, 80 + index] { tab.type("Height of Dam B", "{height}") }
@@ -243,7 +244,7 @@ test "the page fits a phone" {
   set_time_limit(120s)
   tab = open_game()
   tab.resize(390, 800)
-  draw_scheme(tab)
+  draw_lines(tab, untuned_design)
   expect advice(tab) == "Ready to run" and not tab.overflows_horizontally(css("html"))
 }
 
@@ -287,7 +288,7 @@ test "random presses don't break a finished design's page" {
   set_time_limit(120s)
   tab = open_game()
   tab.set_frame_rate(2)
-  draw_scheme(tab)
+  draw_lines(tab, untuned_design)
   tab.run_random_steps(25)
 }
 

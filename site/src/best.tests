@@ -1,8 +1,9 @@
 // Each valley keeps the design that set its best price.
 import random
 import test_tabs { BrowserTab, css, wait }
-import ./player { advice, draw, draw_scheme, open_game, total }
-import ./rules/gorge { line }
+import ./player { advice, draw, draw_lines, open_game, total }
+import ./rules/designs { untuned_design }
+import ./rules/samples { line }
 
 with test_tabs
 
@@ -20,7 +21,7 @@ fn heights(tab: BrowserTab) -> (Text, Text) {
 fn finish(tab: BrowserTab) { tab.type("Time of day", "1440") }
 
 fn win_at_168(tab: BrowserTab) {
-  draw_scheme(tab)
+  draw_lines(tab, untuned_design)
   set_heights(tab, 51, 37)
   finish(tab)
 }
@@ -63,7 +64,7 @@ test "whatever a player does between days, the first of the cheapest winners can
   var rng = random.new(each(1, 2, 3, 4, 5, 6))
   tabs = [open_game("/?valley=1"), open_game("/?valley=1")]
   var turn = 0, finished = List<Plan>()
-  draw_scheme(tabs[turn])
+  draw_lines(tabs[turn], untuned_design)
   for _ in 0..6 {
     (plan, detour) = (Plan.all[rng.below(Plan.all.size)], Detour.all[rng.below(Detour.all.size)])
     tab = tabs[turn]
@@ -96,7 +97,7 @@ test "whatever a player does between days, the first of the cheapest winners can
       finish(tabs[turn])
       expect advice(tabs[turn]).ends_with("The lights stayed on for all 18 hours")
     } else if detour == :clear {
-      draw_scheme(tab)
+      draw_lines(tab, untuned_design)
     }
   }
 }
@@ -145,7 +146,7 @@ test "a dearer win in a tab that never heard of the best doesn't replace it" {
   win_at_168(tab)
   with_winner = tab.stored(:local, "two-lakes")
   tab.store(:local, "two-lakes", none)
-  draw_scheme(tab)
+  draw_lines(tab, untuned_design)
   tab.store(:local, "two-lakes", with_winner, is_heard: false)
   finish(tab)
   tab.click("Clear")
@@ -158,7 +159,7 @@ test "a day that's played out keeps its design, and bringing that back stops ano
   set_time_limit(120s)
   tab = open_game()
   tab.set_frame_rate(2)
-  draw_scheme(tab)
+  draw_lines(tab, untuned_design)
   tab.click("Run the day")
   wait(20s)
 

@@ -1,7 +1,8 @@
 import test_tabs { BrowserTab, css }
-import ./player { advice, card, dam_below_village, draw, open_game, total }
+import ./player { advice, card, draw, open_game, total }
 import ./rules/design { Part }
-import ./rules/gorge { line }
+import ./rules/designs { dam_below_village }
+import ./rules/samples { line }
 
 with test_tabs
 

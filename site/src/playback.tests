@@ -1,7 +1,8 @@
 import test_tabs { BrowserTab, css, wait }
 import ./player {
-  advice, draw_scheme, in_high_lake, in_low_lake, map, open_game, pixel, shows_water,
+  advice, draw_lines, in_high_lake, in_low_lake, map, open_game, pixel, shows_water,
 }
+import ./rules/designs { untuned_design }
 import ./rules/grid { Spot }
 
 with test_tabs
@@ -13,7 +14,7 @@ test "a day can be run once the design is whole, and paused, and run again" {
   tab = open_game()
   tab.set_frame_rate(2)
   expect tab.is_disabled("Run the day") and reading(tab) == ["2,035 MWh needed"]
-  draw_scheme(tab)
+  draw_lines(tab, untuned_design)
   tab.click("Run the day")
   wait(1s)
   expect advice(tab) == "Pumping uphill"
@@ -35,7 +36,7 @@ test "a day can be run once the design is whole, and paused, and run again" {
 test "the clock can be set by hand" {
   set_time_limit(120s)
   tab = open_game()
-  draw_scheme(tab)
+  draw_lines(tab, untuned_design)
   tab.type("Time of day", "450")
   expect reading(tab) == ["07:30", "{76 + 59} of 2,035 MWh"]
   expect tab.count(css(".lit rect")) == 2 and tab.count(css(".unlit rect")) == 0
@@ -44,7 +45,7 @@ test "the clock can be set by hand" {
 test "a blackout names the lake that was too small, and a change ends the day" {
   set_time_limit(120s)
   tab = open_game()
-  draw_scheme(tab)
+  draw_lines(tab, untuned_design)
   tab.type("Height of Dam A", "40")
   expect reading(tab) == ["2,035 MWh needed"]
   tab.type("Time of day", "1440")
@@ -71,7 +72,7 @@ fn is_town_lit(tab: BrowserTab) -> Bool {
 test "the map shows the upper lake fill and drain, and then the town go dark" {
   set_time_limit(120s)
   tab = open_game()
-  draw_scheme(tab)
+  draw_lines(tab, untuned_design)
   tab.type("Height of Dam A", "40")
   tab.type("Time of day", "480")
   expect shows_water(tab, in_high_lake) and is_town_lit(tab)
@@ -90,7 +91,7 @@ fn ledger(tab: BrowserTab) -> List<Int> {
 test "the side view shows the water move, and its ledger always has the same total" {
   set_time_limit(120s)
   tab = open_game()
-  draw_scheme(tab)
+  draw_lines(tab, untuned_design)
   tab.type("Height of Dam A", "40")
   tab.click("Run the day")
   tab.click("Pause")
@@ -111,7 +112,7 @@ test "the side view shows the water move, and its ledger always has the same tot
 test "the chart's line of stored water peaks at dawn, and runs out with the lights" {
   set_time_limit(120s)
   tab = open_game()
-  draw_scheme(tab)
+  draw_lines(tab, untuned_design)
   tab.type("Height of Dam A", "40")
   tab.type("Time of day", "1200")
   points = tab.attribute(css(".stored"), "points") else ""
@@ -124,7 +125,7 @@ test "the chart's line of stored water peaks at dawn, and runs out with the ligh
 test "the map shows a small lower lake pumped dry by dawn" {
   set_time_limit(120s)
   tab = open_game()
-  draw_scheme(tab)
+  draw_lines(tab, untuned_design)
   tab.type("Height of Dam B", "28")
   tab.type("Time of day", "1")
   expect shows_water(tab, in_low_lake)

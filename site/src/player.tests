@@ -1,16 +1,9 @@
 // What a player does and sees, for the page tests.
 import test_tabs { BrowserTab, TestColor, css, open_tab }
-import ./rules/design { Line, Part }
-import ./rules/gorge { line }
+import ./rules/design { Design, Line, Part }
 import ./rules/grid { Spot, columns }
 
 pub const map = css("#works")
-
-// Some lines on the first valley. The first three make a design that works.
-pub const high_dam = line(67, 25, 71, 29)
-pub const low_dam = line(57, 64, 64, 64)
-pub const deep_tunnel = line(70, 24, 60, 68)
-pub const dam_below_village = line(85, 37, 102, 46)
 
 pub const in_high_lake = Spot { x: 70, y: 19 }
 pub const in_low_lake = Spot { x: 59, y: 74 }
@@ -44,6 +37,22 @@ pub fn draw(tab: BrowserTab, path: Line) {
   tab.pointer_up()
 }
 
+// Drags out a design's lines on an empty map, and touches nothing else. So each dam is as tall as
+// its drag makes it.
+pub fn draw_lines(tab: BrowserTab, design: Design) {
+  for path in Part.all.filter_map(part => design.line(part)) { draw(tab, path) }
+}
+
+// Chooses each part's card, draws it, and sets its height.
+pub fn build(tab: BrowserTab, design: Design) {
+  for part in Part.all {
+    path = design.line(part) else continue
+    tab.click("Draw {part.label}")
+    draw(tab, path)
+    if design.dam(part) is some(dam) { tab.type("Height of {part.label}", "{dam.height}") }
+  }
+}
+
 pub fn color(tab: BrowserTab, spot: Spot) -> TestColor {
   (x, y) = pixel(tab, spot)
   tab.color_at(map, x, y)
@@ -52,10 +61,6 @@ pub fn color(tab: BrowserTab, spot: Spot) -> TestColor {
 pub fn shows_water(tab: BrowserTab, spot: Spot) -> Bool {
   seen = color(tab, spot)
   seen.a == 255 and seen.b > seen.r + 45
-}
-
-pub fn draw_scheme(tab: BrowserTab) {
-  for part in [high_dam, low_dam, deep_tunnel] { draw(tab, part) }
 }
 
 pub fn advice(tab: BrowserTab) -> Text { tab.texts(css(".coach strong")).join("") }

@@ -1,6 +1,7 @@
 import test_tabs { BrowserTab, css, wait }
-import ./player { advice, draw, draw_scheme, high_dam, low_dam, open_game, total }
-import ./rules/gorge { line }
+import ./player { advice, draw, draw_lines, open_game, total }
+import ./rules/designs { high_dam, low_dam, untuned_design }
+import ./rules/samples { line }
 
 with test_tabs
 
@@ -13,7 +14,7 @@ fn finish_day(tab: BrowserTab, lower_height: Int) -> Text {
 test "stars come from finishing a day, and a dearer win doesn't take them away" {
   set_time_limit(120s)
   tab = open_game()
-  draw_scheme(tab)
+  draw_lines(tab, untuned_design)
   _ = finish_day(tab, 20)
   expect tab.count(css(".met")) == 0
   expect finish_day(tab, 100).starts_with("Save ${371 - 219}M to meet the budget.")
@@ -47,7 +48,7 @@ test "a meter too much, in the middle of a winning day, drowns the village and e
 test "each valley keeps its own design, and leaving one ends its day and its history" {
   set_time_limit(120s)
   tab = open_game()
-  draw_scheme(tab)
+  draw_lines(tab, untuned_design)
   tab.type("Time of day", "1440")
   tab.click("Next valley")
   wait(1s)
@@ -82,7 +83,7 @@ test "two tabs keep each other's work, and a bad address opens the last valley" 
 test "a drag in an older tab doesn't erase a design that was drawn in another" {
   set_time_limit(120s)
   (older, newer) = (open_game(), open_game())
-  draw_scheme(newer)
+  draw_lines(newer, untuned_design)
   draw(older, line(10, 10, 20, 10))
   older.click("Undo")
   newer.reload()
@@ -168,7 +169,7 @@ test "a design that couldn't be saved stays on the map when another valley is sa
 test "a save for another valley leaves this one's day and its Undo alone" {
   set_time_limit(120s)
   (first, second) = (open_game("/?valley=1"), open_game("/?valley=3"))
-  draw_scheme(first)
+  draw_lines(first, untuned_design)
   first.type("Time of day", "600")
   draw(second, low_dam)
   expect first.value("Time of day") == "600" and first.is_enabled("Undo")

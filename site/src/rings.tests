@@ -1,23 +1,13 @@
 // Every lake's outlet is always marked, and no claim says what the page draws.
 import test_tabs { BrowserTab, css, wait }
-import ./player { advice, card, deep_tunnel, draw, high_dam, map, open_game, pull }
-import ./rules/gorge { line }
+import ./player { advice, card, draw, map, open_game, pull }
+import ./rules/designs { dams_at_edges, deep_tunnel, high_dam, slanting_dam }
 import ./rules/grid { columns, rows }
+import ./rules/samples { line }
 
 with test_tabs
 
 pub const windows = [(1440, 900), (390, 800)]
-
-// With high_dam and deep_tunnel, this makes a design that can run, and traps a pond.
-pub const slanting_dam = line(52, 70, 64, 66)
-
-// A dam that spills at each edge of the map, and its outlet.
-pub const dams_at_edges = [
-  (line(14, 46, 0, 56), (0, 56)),
-  (line(139, 53, 143, 73), (143, 75)),
-  (line(90, 0, 65, 21), (58, 0)),
-  (line(73, 88, 102, 81), (85, 95)),
-]
 
 fn open_in(window: (Int, Int)) -> BrowserTab {
   tab = open_game()

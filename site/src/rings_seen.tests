@@ -2,9 +2,10 @@
 // helper that runs outside the sandbox, so a plain `stet test` leaves them to test/rings_seen.sh.
 import math { tau }
 import test_tabs { BoundingBox, BrowserTab, TestColor, browser_only, css }
-import ./player { deep_tunnel, draw, high_dam, open_game, pull }
-import ./rings { dams_at_edges, lake_rings, pond_rings, slanting_dam, windows }
-import ./rules/gorge { line }
+import ./player { draw, open_game, pull }
+import ./rings { lake_rings, pond_rings, windows }
+import ./rules/designs { dams_at_edges, deep_tunnel, high_dam, slanting_dam }
+import ./rules/samples { line }
 import ./rules/span { Span }
 import ./wind { set_wind }
 

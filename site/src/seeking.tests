@@ -1,9 +1,10 @@
 // Setting the clock by pressing the chart, or dragging along it.
 import test_tabs { BrowserTab, css }
-import ./player { open_game }
-import ./rules/run { at }
+import ./player { build, open_game }
+import ./rules/designs { week_winner }
+import ./rules/samples { at }
 import ./rules/span { Span }
-import ./week { build_winner, reading, record }
+import ./week { reading, record }
 
 with test_tabs
 
@@ -11,7 +12,7 @@ const chart = css(".chart")
 
 fn open_winner(width: Int, height: Int) -> BrowserTab {
   tab = open_game("/?valley=1&run=week")
-  build_winner(tab)
+  build(tab, week_winner)
   tab.resize(width, height)
   tab
 }

@@ -1,10 +1,9 @@
 // The map keeps its place and its size from the start of a drag to its end. These tabs' scrollbars
 // take up no room, so test/scrollbars.mjs has the windows whose scrollbars do.
 import test_tabs { BrowserTab, css }
-import ./player {
-  advice, deep_tunnel, draw, draw_scheme, high_dam, low_dam, map, open_game, pixel, total,
-}
+import ./player { advice, draw, draw_lines, map, open_game, pixel, total }
 import ./rules/design { Line }
+import ./rules/designs { deep_tunnel, high_dam, low_dam, untuned_design }
 import ./rules/grid { Spot }
 import ./week { finish_day, record }
 
@@ -71,7 +70,7 @@ test "a drag never moves the map, in any window, however far it's scrolled" {
   )
 
   tab = open_game("/?valley=1&run={span}")
-  draw_scheme(tab)
+  draw_lines(tab, untuned_design)
   tab.resize(width, height)
   var drags = 0
   loop {

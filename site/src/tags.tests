@@ -1,6 +1,7 @@
 import ./rules/design { Dam }
-import ./rules/gorge { dam_at, gorge_terrain, line }
+import ./rules/gorge { dam_at, gorge_terrain }
 import ./rules/grid { cell_count }
+import ./rules/samples { line }
 import ./rules/span { Span }
 import ./rules/valley { Valley, last_valley }
 

@@ -1,13 +1,13 @@
 // Where the map's tags are on the screen.
 import test_tabs { BoundingBox, BrowserTab, css }
-import ./player { draw, draw_scheme, map, open_game }
+import ./player { draw, draw_lines, map, open_game }
 import ./rules/design { Design, Line, dam_parts }
-import ./rules/gorge { line }
+import ./rules/designs { dams_at_edges, untuned_design }
 import ./rules/grid { Spot, columns }
+import ./rules/samples { line }
 import ./rules/spill { spill_of }
 import ./rules/valley { Valley }
 import ./rules/wall { bank_to_bank }
-import ./rings { dams_at_edges }
 
 with test_tabs
 
@@ -40,7 +40,7 @@ test "no tag hides a house of Kelthwaite on a phone, as the valley opens or once
     expect hidden_houses(tab, valley) == 0
   }
 
-  draw_scheme(tab)
+  draw_lines(tab, untuned_design)
   expect tab.texts(tags) == ["Dam A · 589 m", "Dam B · 431 m"] and hidden_houses(tab, valley) == 0
 }
 

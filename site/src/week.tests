@@ -1,9 +1,8 @@
 // The week, as a player meets it.
 import test_tabs { BrowserTab, css, wait }
-import ./player { advice, draw, draw_scheme, open_game, total }
-import ./rules/design { Line }
-import ./rules/gorge { line }
-import ./rules/run { at }
+import ./player { advice, build, open_game, total }
+import ./rules/designs { day_winner, day_winner_in_valley_6, design_of, week_winner }
+import ./rules/samples { at, line }
 
 with test_tabs
 
@@ -28,28 +27,6 @@ pub fn record(tab: BrowserTab) -> (Int, Text) {
 
 fn is_on(tab: BrowserTab, span: Str) -> Bool { tab.attribute(span, "aria-pressed") == "true" }
 
-pub fn build(tab: BrowserTab, dam_a: (Line, Int), dam_b: (Line, Int), tunnel: Line) {
-  for (name, (path, height)) in [("Dam A", dam_a), ("Dam B", dam_b)] {
-    tab.click("Draw {name}")
-    draw(tab, path)
-    tab.type("Height of {name}", "{height}")
-  }
-
-  tab.click("Draw Tunnel")
-  draw(tab, tunnel)
-}
-
-// This costs $168M in valley 1, and wins the day but not the week.
-pub fn build_scheme(tab: BrowserTab) {
-  draw_scheme(tab)
-  tab.type("Height of Dam B", "37")
-}
-
-// This costs $180M in valley 1, and wins the week.
-pub fn build_winner(tab: BrowserTab) {
-  build(tab, (line(66, 27, 72, 27), 58), (line(57, 64, 64, 64), 41), line(69, 26, 60, 65))
-}
-
 test "a link opens the week, which lasts through other valleys and reloads, and so does the day" {
   set_time_limit(120s)
   tab = open_game("/?valley=1&run=week")
@@ -70,7 +47,7 @@ test "a link opens the week, which lasts through other valleys and reloads, and 
 test "the day's winner loses the week, and switching is no step for Undo" {
   set_time_limit(240s)
   tab = open_game()
-  build_scheme(tab)
+  build(tab, day_winner)
   finish_day(tab)
   expect record(tab) == (3, "Best so far: $168M")
   tab.click("Week")
@@ -109,7 +86,7 @@ test "a week plays in half a minute, can be paused, and is stopped by the switch
   set_time_limit(240s)
   tab = open_game("/?run=week")
   tab.set_frame_rate(2)
-  build_winner(tab)
+  build(tab, week_winner)
   tab.click("Run the week")
   wait(10s)
   tab.click("Pause")
@@ -135,11 +112,11 @@ test "a week plays in half a minute, can be paused, and is stopped by the switch
 test "a week is won at its last minute, and it and the day each keep their own best" {
   set_time_limit(240s)
   tab = open_game()
-  build_scheme(tab)
+  build(tab, day_winner)
   finish_day(tab)
   tab.click("Week")
   tab.click("Clear")
-  build_winner(tab)
+  build(tab, week_winner)
   seek(tab, at(6, 23, 59))
   expect total(tab) == "$180M" and record(tab) == (0, "")
   finish_week(tab)
@@ -168,7 +145,7 @@ test "a week is won at its last minute, and it and the day each keep their own b
 test "nothing is lifted on a night with no wind" {
   set_time_limit(120s)
   tab = open_game("/?valley=6&run=week")
-  build(tab, (line(52, 8, 55, 5), 30), (line(43, 59, 43, 62), 50), line(54, 7, 44, 60))
+  build(tab, day_winner_in_valley_6)
   for time in [at(3, 0), at(3, 3), at(3, 5, 59), at(3, 6)] {
     seek(tab, time)
     expect upper(tab) == "846,534 m³"
@@ -184,7 +161,10 @@ test "nothing is lifted on a night with no wind" {
 test "tabs share a design and its wins, but not the choice of day or week" {
   set_time_limit(120s)
   (first, second) = (open_game("/?valley=6&run=week"), open_game("/?valley=6"))
-  build(first, (line(101, 26, 105, 30), 76), (line(106, 52, 106, 66), 21), line(103, 27, 107, 63))
+  build(
+    first,
+    design_of((line(101, 26, 105, 30), 76), (line(106, 52, 106, 66), 21), line(103, 27, 107, 63)),
+  )
   seek(first, at(4, 0))
   expect upper(first) == "618,534 m³"
   finish_week(first)
@@ -216,7 +196,7 @@ test "an old save keeps its day, and an old tab that saves over it leaves the we
   tab.click("Week")
   expect record(tab) == (0, "")
   tab.click("Clear")
-  build_winner(tab)
+  build(tab, week_winner)
   finish_week(tab)
   for is_saved_over in [false, true] {
     if is_saved_over { tab.store(:local, "two-lakes", day_save) }
@@ -231,7 +211,7 @@ test "an old save keeps its day, and an old tab that saves over it leaves the we
 test "a tab that slept through a week's win shows it on waking, and a dearer win doesn't replace it" {
   set_time_limit(120s)
   tab = open_game("/?run=week")
-  build_winner(tab)
+  build(tab, week_winner)
   finish_week(tab)
   with_winner = tab.stored(:local, "two-lakes-weeks")
   tab.store(:local, "two-lakes-weeks", none)
@@ -252,7 +232,10 @@ test "the week has its own surveyor, whose hints earn two stars and have no slac
   tab = open_game("/?valley=1&run=week")
   expect goals(tab).contains("$223M budget") and goals(tab).ends_with("surveyor's $178M")
   expect tab.count(css(".hint")) == 2
-  build(tab, (line(66, 27, 72, 27), 58), (line(58, 64, 63, 64), 41), line(69, 26, 60, 65))
+  build(
+    tab,
+    design_of((line(66, 27, 72, 27), 58), (line(58, 64, 63, 64), 41), line(69, 26, 60, 65)),
+  )
   expect tab.count(css(".hint")) == 0
   expect tab.texts(css(".surveyor"))
     == [58, 41].map(height => "The surveyor's dam here is {height} m tall.")
@@ -291,7 +274,7 @@ test "random presses don't break a week that's under way" {
   set_time_limit(120s)
   tab = open_game("/?valley=1&run=week")
   tab.set_frame_rate(2)
-  build_winner(tab)
+  build(tab, week_winner)
   seek(tab, at(5, 12))
   tab.run_random_steps(25)
 }

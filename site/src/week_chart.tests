@@ -1,9 +1,10 @@
 // What the week's chart and pictures show, and that they fit.
 import test_tabs { BrowserTab, css, open_blank_tab }
-import ./player { in_high_lake, map, open_game, pixel, shows_water }
+import ./player { build, in_high_lake, map, open_game, pixel, shows_water }
+import ./rules/designs { day_winner }
 import ./rules/grid { Spot }
-import ./rules/run { at }
-import ./week { build_scheme, finish_week, reading, seek }
+import ./rules/samples { at }
+import ./week { finish_week, reading, seek }
 import ./wind { set_every_night, set_wind, winds }
 import ./words { weekdays }
 
@@ -41,7 +42,7 @@ test "an empty week has seven named days, with each one's wind and demand" {
 test "a run adds the stored water and the blackouts, as far as it has gone" {
   set_time_limit(120s)
   tab = open_game("/?valley=1&run=week")
-  build_scheme(tab)
+  build(tab, day_winner)
   expect tab.count(css(".lit rect, rect.blackout")) == 0
   seek(tab, at(3, 0))
   expect starts(tab, css("rect.blackout")) == [at(2, 17, 43)]
@@ -65,7 +66,7 @@ fn is_town_lit(tab: BrowserTab) -> Bool {
 test "the map and the side view follow the week, and a blackout lasts until dawn" {
   set_time_limit(120s)
   tab = open_game("/?valley=1&run=week")
-  build_scheme(tab)
+  build(tab, day_winner)
   for (time, is_lit, has_water) in [
     (at(2, 6), true, true),
     (at(2, 17, 42), true, false),
@@ -100,7 +101,7 @@ test "a phone shows the week's whole map with its price and budget, where the da
 test "nothing in a lost week's chart or advice covers anything else, in a window of any size" {
   set_time_limit(240s)
   tab = open_game("/?valley=1&run=week")
-  build_scheme(tab)
+  build(tab, day_winner)
   finish_week(tab)
   for (width, height) in windows {
     tab.resize(width, height)
@@ -117,7 +118,7 @@ test "nothing in a lost week's chart or advice covers anything else, in a window
 test "a forecast that changes length moves no slider on a phone" {
   set_time_limit(120s)
   tab = open_game("/?valley=1&run=week")
-  build_scheme(tab)
+  build(tab, day_winner)
   finish_week(tab)
   tab.resize(390, 800)
   height = tab.bounding_box(css(".timeline")).height
@@ -137,7 +138,7 @@ fn open_on_touch_screen() -> BrowserTab {
 test "a finger sets each night on a phone, without moving the clock or another night" {
   set_time_limit(120s)
   tab = open_on_touch_screen()
-  build_scheme(tab)
+  build(tab, day_winner)
   tab.resize(390, 800)
   places = tab.bounding_boxes(css("select, #works"))
   expect places.all(box => box.width >= 44.0 and box.height >= 36.0)
@@ -162,7 +163,7 @@ test "a finger sets each night on a phone, without moving the clock or another n
 test "a changed wind's marks, button and advice cover nothing, in a window of any size" {
   set_time_limit(240s)
   tab = if each(true, false) { open_on_touch_screen() } else { open_game("/?valley=1&run=week") }
-  build_scheme(tab)
+  build(tab, day_winner)
   set_every_night(tab, each(0, 6))
   finish_week(tab)
   for (width, height) in windows {

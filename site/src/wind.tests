@@ -1,11 +1,9 @@
 // Changing a night's wind, as a player meets it.
 import test_tabs { BrowserTab, css, wait }
-import ./player { advice, open_game, total }
-import ./rules/gorge { line }
-import ./rules/run { at }
-import ./week {
-  build, build_scheme, build_winner, finish_day, finish_week, reading, record, says, seek, upper,
-}
+import ./player { advice, build, open_game, total }
+import ./rules/designs { day_winner, day_winner_in_valley_6, design_of, week_winner }
+import ./rules/samples { at, line }
+import ./week { finish_day, finish_week, reading, record, says, seek, upper }
 import ./words { weekdays }
 
 with test_tabs
@@ -67,7 +65,7 @@ test "the keyboard sets a night from 0 to 6 with nothing drawn, and a changed on
 test "a windless Wednesday loses the winner its week, until the usual wind is put back" {
   set_time_limit(120s)
   tab = open_game("/?valley=1&run=week")
-  build_winner(tab)
+  build(tab, week_winner)
   set_wind(tab, "Wednesday", 0)
   for time in [at(2, 0), at(2, 3), at(2, 5, 59), at(2, 6)] {
     seek(tab, time)
@@ -88,7 +86,7 @@ test "a windless Wednesday loses the winner its week, until the usual wind is pu
 test "a week that's lit through a calmer Sunday earns its stars and its best price" {
   set_time_limit(120s)
   tab = open_game("/?valley=1&run=week")
-  build_winner(tab)
+  build(tab, week_winner)
   set_wind(tab, "Sunday", 3)
   finish_week(tab)
   expect advice(tab) == "★★ The lights stayed on for all 126 hours"
@@ -101,10 +99,10 @@ test "a week that's lit through a calmer Sunday earns its stars and its best pri
 test "a cheaper design that needs a week of gales doesn't replace the best" {
   set_time_limit(120s)
   tab = open_game("/?valley=1&run=week")
-  build_winner(tab)
+  build(tab, week_winner)
   finish_week(tab)
   tab.click("Clear")
-  build_scheme(tab)
+  build(tab, day_winner)
   set_every_night(tab, 6)
   expect reading(tab)[0] == "Forecast: lit all week"
   finish_week(tab)
@@ -120,7 +118,7 @@ test "a change stops a run, and a week that's lost for want of wind says so" {
   set_time_limit(240s)
   tab = open_game("/?valley=1&run=week")
   tab.set_frame_rate(2)
-  build_winner(tab)
+  build(tab, week_winner)
   seek(tab, at(4, 12))
   set_wind(tab, "Monday", 1)
   expect advice(tab) == "Ready to run" and tab.is_visible("Run the week")
@@ -152,7 +150,10 @@ test "a change stops a run, and a week that's lost for want of wind says so" {
 test "lakes that win the usual week aren't blamed for a windless Monday" {
   set_time_limit(120s)
   tab = open_game("/?valley=51&run=week")
-  build(tab, (line(14, 50, 23, 50), 74), (line(84, 34, 84, 40), 36), line(20, 49, 83, 36))
+  build(
+    tab,
+    design_of((line(14, 50, 23, 50), 74), (line(84, 34, 84, 40), 36), line(20, 49, 83, 36)),
+  )
   set_wind(tab, "Monday", 0)
   finish_week(tab)
   expect advice(tab) == "Lit 108 h 0 min of 126 h, first out Monday 06:00"
@@ -168,7 +169,10 @@ test "lakes that win the usual week aren't blamed for a windless Monday" {
 test "a calmer night is blamed before the drop, unless a lake has stopped the pumps" {
   set_time_limit(120s)
   tab = open_game("/?valley=100&run=week")
-  build(tab, (line(60, 44, 75, 59), 119), (line(17, 29, 20, 26), 49), line(70, 53, 19, 28))
+  build(
+    tab,
+    design_of((line(60, 44, 75, 59), 119), (line(17, 29, 20, 26), 49), line(70, 53, 19, 28)),
+  )
   set_wind(tab, "Monday", 2)
   finish_week(tab)
   expect advice(tab) == "Lit 119 h 46 min of 126 h, first out Monday 19:50"
@@ -183,7 +187,7 @@ test "a calmer night is blamed before the drop, unless a lake has stopped the pu
 test "Undo and Redo pass over a change of wind" {
   set_time_limit(120s)
   tab = open_game("/?valley=1&run=week")
-  build_winner(tab)
+  build(tab, week_winner)
   tab.click("Clear")
   set_wind(tab, "Friday", 5)
   tab.press_in("Wind on Friday", "ctrl+z")
@@ -196,7 +200,7 @@ test "Undo and Redo pass over a change of wind" {
 test "a night that's usually windless can be given some wind" {
   set_time_limit(120s)
   tab = open_game("/?valley=6&run=week")
-  build(tab, (line(52, 8, 55, 5), 30), (line(43, 59, 43, 62), 50), line(54, 7, 44, 60))
+  build(tab, day_winner_in_valley_6)
   expect winds(tab) == "3460433"
   set_wind(tab, "Thursday", 1)
   seek(tab, at(3, 3))
@@ -212,7 +216,7 @@ test "a night that's usually windless can be given some wind" {
 test "the wind belongs to the tab, and lasts until a reload or another valley" {
   set_time_limit(240s)
   (first, second) = (open_game("/?valley=1&run=week"), open_game("/?valley=1&run=week"))
-  build_winner(first)
+  build(first, week_winner)
   saved = first.stored(:local, "two-lakes")
   set_every_night(first, 0)
   expect total(second) == "$180M" and winds(second) == "5414224"

@@ -1,7 +1,4 @@
-// A lake with upright sides.
-fn tank(floor: Int, area: Int, depth: Int) -> Reservoir {
-  Reservoir { floor, volumes: List.filled_by(depth + 1, layers => layers * area) }
-}
+import ./samples { tank }
 
 // These lakes are so shallow that the drop is always within 0.1 m of 400 m.
 fn shallow_plant(upper: Int, lower: Int) -> Plant {

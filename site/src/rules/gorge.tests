@@ -1,6 +1,7 @@
 // A map that's simple enough to work out by hand, for other tests to build on.
-import ./design { Dam, DamHeight, Line }
-import ./grid { Column, Row, Spot, cell_count, columns }
+import ./design { Dam, DamHeight }
+import ./grid { Column, Spot, cell_count, columns }
+import ./samples { line }
 import ./surface { Surface, meter }
 import ./terrain { Terrain }
 
@@ -17,10 +18,6 @@ pub fn gorge_terrain() -> Terrain {
 
 pub fn terrain_of(ground: Surface) -> Terrain {
   Terrain.of_ground(ground, List.filled(ground.heights.size, 0))
-}
-
-pub fn line(x1: Column, y1: Row, x2: Column, y2: Row) -> Line {
-  Line { from: Spot { x: x1, y: y1 }, to: Spot { x: x2, y: y2 } }
 }
 
 // A dam that's 200 m long, with banks 40 m above the floor.

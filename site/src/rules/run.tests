@@ -1,20 +1,8 @@
-import ./design { Dam, DamHeight, Design }
-import ./gorge { line }
-import ./reservoir { Reservoir }
+import ./design { Design }
+import ./designs { day_winner }
+import ./samples { at, tank }
 import ./span { Span }
 import ./valley { Valley }
-
-// Monday is day 0.
-pub fn at(day: Int, hour: Int, minute: Int = 0) -> Int { (day * 24 + hour) * 60 + minute }
-
-// A design for valley 1, which wins the day with Dam B at 37 m.
-pub fn scheme(dam_b: DamHeight) -> Design {
-  Design {
-    dam_a: Dam { line: line(67, 25, 71, 29), height: 51 },
-    dam_b: Dam { line: line(57, 64, 64, 64), height: dam_b },
-    tunnel: line(70, 24, 60, 68),
-  }
-}
 
 fn week_of(valley: Valley, design: Design) -> Run {
   :ready(built) = valley.build(design).verdict() else panic("this design should run")
@@ -36,7 +24,7 @@ test "the valleys take three weeks of wind in turn, and all have the same day" {
 }
 
 test "a scheme that wins the day goes dark three times in the week" {
-  run = week_of(Valley(1), scheme(37))
+  run = week_of(Valley(1), day_winner)
   expect [at(0, 6), at(1, 0), at(2, 6), at(3, 6)].map(time => run.water(time).upper)
     == [6_149_500, 1_209_928, 3_247_806, 6_149_500]
   for time in at(2, 17, 43)..=at(3, 0) { expect run.water(time).upper == 6002 }
@@ -50,11 +38,6 @@ test "a scheme that wins the day goes dark three times in the week" {
   expect changes == [at(2, 17, 43), at(3, 6), at(4, 23, 17), at(5, 6), at(5, 19, 56), at(6, 6)]
   expect not run.is_won() and run.first_blackout() == at(2, 17, 43)
   expect run.minutes_lit() == 114 * 60 + 56 and run.megawatt_hours(170, run.end()) == 12_882
-}
-
-// A lake with upright sides.
-fn tank(floor: Int, area: Int, depth: Int) -> Reservoir {
-  Reservoir { floor, volumes: List.filled_by(depth + 1, layers => layers * area) }
 }
 
 // These lakes are so shallow that the drop is always within 0.1 m of 400 m. For a peak of 100 MW, a

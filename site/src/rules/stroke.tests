@@ -1,4 +1,5 @@
-import ./gorge { dam_at, gorge_terrain, line }
+import ./gorge { dam_at, gorge_terrain }
+import ./samples { line }
 
 fn dragged(design: Design, selected: Part, path: Line) -> Design {
   var stroke = grab(design, path.from, 100) else Stroke(selected, path.from)

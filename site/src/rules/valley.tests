@@ -1,5 +1,5 @@
 import ./design { Dam }
-import ./gorge { line }
+import ./samples { line }
 import ./wall { Wall }
 
 test "the surveyor's design spares every house and lights the town all day" {

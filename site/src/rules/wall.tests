@@ -1,4 +1,5 @@
-import ./gorge { dam_at, gorge_terrain, line }
+import ./gorge { dam_at, gorge_terrain }
+import ./samples { line }
 
 // Its five cells have 0, 20, 40, 20 and 0 m of wall, which are 360, 1,040 and 360 m² in section.
 // That's 352 m² on average, so it costs 200 m × (352 × $250 + $10,000) = $19.6 million.

@@ -1,11 +1,3 @@
-// Reads a digit for each night, from Monday on.
-pub fn weather_of(digits: Str) -> Weather {
-  var weather = Weather.usual(1)
-  for night, digit in digits.bytes { weather.set(night, Int(digit - '0')) }
-
-  weather
-}
-
 test "setting a night leaves the other nights, and the single day, as they were" {
   var weather = Weather.usual(2)
   weather.set(6, 0)

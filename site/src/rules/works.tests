@@ -1,6 +1,7 @@
 import ./design { Dam }
-import ./gorge { dam_at, gorge_terrain, line }
+import ./gorge { dam_at, gorge_terrain }
 import ./grid { cell_count, cell_meters, columns }
+import ./samples { line }
 
 const gorge_map = gorge_terrain()
 
