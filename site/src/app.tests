@@ -1,7 +1,7 @@
 import test_tabs { css, role, wait }
 import ./player {
-  advice, card, color, draw, draw_lines, in_high_lake, in_low_lake, map, open_game, pixel, point,
-  pull, shows_water, total,
+  advice, card, color, draw, draw_lines, finish, in_high_lake, in_low_lake, map, open_game, phone,
+  pixel, point, pull, set_clock, shows_water, total,
 }
 import ./rules/design { Design }
 import ./rules/designs { dam_below_village, high_dam, low_dam, untuned_design }
@@ -147,7 +147,7 @@ test "Undo goes back to a height that has won the day" {
   tab = open_game()
   draw_lines(tab, untuned_design)
   tab.type("Height of Dam B", "37")
-  tab.type("Time of day", "1440")
+  finish(tab, :day)
   tab.type("Height of Dam B", "20")
   tab.click("Undo")
   expect tab.value("Height of Dam B") == "37"
@@ -167,7 +167,7 @@ test "Undo and Redo stop at every design that was run, or changed other than by 
     stops.push(total(tab))
     match interlude {
       :run_day => tab.click("Run the day")
-      :set_clock => tab.type("Time of day", "600")
+      :set_clock => set_clock(tab, :day, 600)
       :trim => tab.click(css(".part-dam_b .link"))
       :other_slider => tab.type("Height of Dam A", "40")
       :drag => draw(tab, line(70, 24, 70, 19))
@@ -242,8 +242,7 @@ test "a tunnel can start in the water beside a dam's end, and isn't scolded on i
 
 test "the page fits a phone" {
   set_time_limit(120s)
-  tab = open_game()
-  tab.resize(390, 800)
+  tab = open_game(window: phone)
   draw_lines(tab, untuned_design)
   expect advice(tab) == "Ready to run" and not tab.overflows_horizontally(css("html"))
 }

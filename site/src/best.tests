@@ -1,13 +1,13 @@
 // Each valley keeps the design that set its best price.
 import random
 import test_tabs { BrowserTab, css, wait }
-import ./player { advice, draw, draw_lines, open_game, total }
+import ./player {
+  advice, bring_back, draw, draw_lines, finish, open_game, record, set_clock, total,
+}
 import ./rules/designs { untuned_design }
 import ./rules/samples { line }
 
 with test_tabs
-
-const bring_back = "Bring back best"
 
 fn set_heights(tab: BrowserTab, dam_a: Int, dam_b: Int) {
   tab.type("Height of Dam A", "{dam_a}")
@@ -18,12 +18,10 @@ fn heights(tab: BrowserTab) -> (Text, Text) {
   (tab.value("Height of Dam A"), tab.value("Height of Dam B"))
 }
 
-fn finish(tab: BrowserTab) { tab.type("Time of day", "1440") }
-
 fn win_at_168(tab: BrowserTab) {
   draw_lines(tab, untuned_design)
   set_heights(tab, 51, 37)
-  finish(tab)
+  finish(tab, :day)
 }
 
 test "a winner comes back after Clear and a reload, as one step for Undo" {
@@ -69,7 +67,7 @@ test "whatever a player does between days, the first of the cheapest winners can
     (plan, detour) = (Plan.all[rng.below(Plan.all.size)], Detour.all[rng.below(Detour.all.size)])
     tab = tabs[turn]
     set_heights(tab, plan.dam_a, plan.dam_b)
-    tab.type("Time of day", if detour == :stop_short { "1439" } else { "1440" })
+    set_clock(tab, :day, if detour == :stop_short { 1439 } else { 1440 })
     if detour != :stop_short { finished.push(plan) }
     best = finished.filter(run => run.wins).sorted_by(run => run.cost).first()
 
@@ -86,15 +84,14 @@ test "whatever a player does between days, the first of the cheapest winners can
 
     is_offered = best is not none and (detour == :clear or best != plan)
     for either in tabs {
-      expect either.texts(css(".brief small")).join("")
-        == (best.map(run => "Best so far: ${run.cost}M") else "")
+      expect record(either).1 == (best.map(run => "Best so far: ${run.cost}M") else "")
       expect either.is_visible(bring_back) == is_offered
     }
 
     if is_offered and best is some(winner) {
       tabs[turn].click(bring_back)
       expect tabs.all(either => shows(either, winner))
-      finish(tabs[turn])
+      finish(tabs[turn], :day)
       expect advice(tabs[turn]).ends_with("The lights stayed on for all 18 hours")
     } else if detour == :clear {
       draw_lines(tab, untuned_design)
@@ -108,7 +105,7 @@ test "only a cheaper win that's been run to midnight replaces the best, in its o
   win_at_168(tab)
   for plan in [Plan.dear, Plan.too_low, Plan.just_as_cheap] {
     set_heights(tab, plan.dam_a, plan.dam_b)
-    finish(tab)
+    finish(tab, :day)
     expect shows(tab, plan) and advice(tab).starts_with("★") == plan.wins
   }
 
@@ -118,7 +115,7 @@ test "only a cheaper win that's been run to midnight replaces the best, in its o
   tab.type("Height of Dam B", "35")
   expect total(tab) == "$166M" and tab.is_visible("Forecast: lit all day")
   expect tab.is_visible("Best so far: $168M")
-  finish(tab)
+  finish(tab, :day)
   expect tab.is_visible("Best so far: $166M")
   tab.type("Height of Dam B", "57")
   tab.click("Next valley")
@@ -148,7 +145,7 @@ test "a dearer win in a tab that never heard of the best doesn't replace it" {
   tab.store(:local, "two-lakes", none)
   draw_lines(tab, untuned_design)
   tab.store(:local, "two-lakes", with_winner, is_heard: false)
-  finish(tab)
+  finish(tab, :day)
   tab.click("Clear")
   tab.reload()
   tab.click(bring_back)
@@ -204,11 +201,11 @@ test "an old save's price has no button until a win at that price supplies the d
   tab.reload()
   expect tab.count(css(".met")) == 3 and shows(tab, :dear)
   expect tab.is_visible("Best so far: $168M") and not tab.is_visible(bring_back)
-  finish(tab)
+  finish(tab, :day)
   expect tab.is_visible("Best so far: $168M") and not tab.is_visible(bring_back)
   tab.type("Height of Dam B", "37")
   expect not tab.is_visible(bring_back)
-  finish(tab)
+  finish(tab, :day)
   tab.click("Clear")
   tab.click(bring_back)
   expect shows(tab, :cheap)

@@ -1,5 +1,5 @@
 import test_tabs { BrowserTab, css }
-import ./player { advice, card, draw, open_game, total }
+import ./player { advice, card, draw, finish, open_game, total }
 import ./rules/design { Part }
 import ./rules/designs { dam_below_village }
 import ./rules/samples { line }
@@ -25,7 +25,7 @@ test "traced hints that drown a house give the surveyor's heights, and those win
   tab.type("Height of Dam A", "30")
   tab.type("Height of Dam B", "50")
   draw(tab, line(54, 7, 44, 60))
-  tab.type("Time of day", "1440")
+  finish(tab, :day)
   expect tab.count(css(".met")) == 2 and total(tab) == "$156M"
   expect quotes(tab, :dam_a, 30) and quotes(tab, :dam_b, 50)
   tab.click("Hints")

@@ -1,13 +1,11 @@
 import test_tabs { BrowserTab, css, wait }
 import ./player {
-  advice, draw_lines, in_high_lake, in_low_lake, map, open_game, pixel, shows_water,
+  advice, draw_lines, finish, in_high_lake, in_low_lake, is_town_lit, open_game, reading, says,
+  set_clock, shows_water,
 }
 import ./rules/designs { untuned_design }
-import ./rules/grid { Spot }
 
 with test_tabs
-
-fn reading(tab: BrowserTab) -> List<Text> { tab.texts(css(".reading > *")) }
 
 test "a day can be run once the design is whole, and paused, and run again" {
   set_time_limit(120s)
@@ -37,7 +35,7 @@ test "the clock can be set by hand" {
   set_time_limit(120s)
   tab = open_game()
   draw_lines(tab, untuned_design)
-  tab.type("Time of day", "450")
+  set_clock(tab, :day, 450)
   expect reading(tab) == ["07:30", "{76 + 59} of 2,035 MWh"]
   expect tab.count(css(".lit rect")) == 2 and tab.count(css(".unlit rect")) == 0
 }
@@ -48,25 +46,20 @@ test "a blackout names the lake that was too small, and a change ends the day" {
   draw_lines(tab, untuned_design)
   tab.type("Height of Dam A", "40")
   expect reading(tab) == ["2,035 MWh needed"]
-  tab.type("Time of day", "1440")
+  finish(tab, :day)
   expect advice(tab) == "Lights out at 18:30, after 12 h 30 min"
 
   // That's 1,237 by 18:00, and 30 minutes of 170 MW.
   expect reading(tab)[1] == "1,322 of 2,035 MWh"
   expect tab.count(css(".lit rect")) == 13 and tab.count(css(".unlit rect")) == 6
-  expect tab.has_text(css(".coach"), "The upper lake gave too little. Raise Dam A")
+  expect says(tab, "The upper lake gave too little. Raise Dam A")
 
   tab.click("Run the day")
   tab.type("Height of Dam A", "51")
   expect advice(tab) == "Ready to run" and reading(tab)[0] == "Forecast: lit all day"
   tab.type("Height of Dam B", "25")
-  tab.type("Time of day", "1440")
-  expect tab.has_text(css(".coach"), "The pumps drained the lower lake. Raise Dam B")
-}
-
-fn is_town_lit(tab: BrowserTab) -> Bool {
-  (x, y) = pixel(tab, Spot { x: 25, y: 37 })
-  tab.color_at(map, x, y + 1.5).r > 200
+  finish(tab, :day)
+  expect says(tab, "The pumps drained the lower lake. Raise Dam B")
 }
 
 test "the map shows the upper lake fill and drain, and then the town go dark" {
@@ -74,11 +67,11 @@ test "the map shows the upper lake fill and drain, and then the town go dark" {
   tab = open_game()
   draw_lines(tab, untuned_design)
   tab.type("Height of Dam A", "40")
-  tab.type("Time of day", "480")
+  set_clock(tab, :day, 480)
   expect shows_water(tab, in_high_lake) and is_town_lit(tab)
-  tab.type("Time of day", "{18 * 60 + 29}")
+  set_clock(tab, :day, 18 * 60 + 29)
   expect not shows_water(tab, in_high_lake) and is_town_lit(tab)
-  tab.type("Time of day", "{18 * 60 + 30}")
+  set_clock(tab, :day, 18 * 60 + 30)
   expect not is_town_lit(tab) and tab.count(css(".pin .ring")) == 2
   tab.click("Edit design")
   expect shows_water(tab, in_high_lake)
@@ -99,8 +92,8 @@ test "the side view shows the water move, and its ledger always has the same tot
   expect tab.texts(css(".tag.lake")) == ["Dam A · 544 m", "Dam B · 431 m"]
   expect tab.color_at(css("#side"), 115.0, 50.0).b < 100
 
-  for minute in ["90", "1200", "360"] {
-    tab.type("Time of day", minute)
+  for minute in [90, 1200, 360] {
+    set_clock(tab, :day, minute)
     [upper, lower, total] = ledger(tab) else panic("the ledger should have three amounts")
     expect upper > 0 and upper + lower == all and total == all
   }
@@ -114,7 +107,7 @@ test "the chart's line of stored water peaks at dawn, and runs out with the ligh
   tab = open_game()
   draw_lines(tab, untuned_design)
   tab.type("Height of Dam A", "40")
-  tab.type("Time of day", "1200")
+  set_clock(tab, :day, 1200)
   points = tab.attribute(css(".stored"), "points") else ""
   expect points.starts_with("0,98.0 ") and points.contains(" 360,2.0 ")
 
@@ -127,9 +120,9 @@ test "the map shows a small lower lake pumped dry by dawn" {
   tab = open_game()
   draw_lines(tab, untuned_design)
   tab.type("Height of Dam B", "28")
-  tab.type("Time of day", "1")
+  set_clock(tab, :day, 1)
   expect shows_water(tab, in_low_lake)
-  tab.type("Time of day", "360")
+  set_clock(tab, :day, 360)
   expect not shows_water(tab, in_low_lake)
 }
 

@@ -1,27 +1,28 @@
 import test_tabs { BrowserTab, css, wait }
-import ./player { advice, draw, draw_lines, open_game, total }
+import ./player { advice, detail, draw, draw_lines, finish, open_game, set_clock, total, upper }
 import ./rules/designs { high_dam, low_dam, untuned_design }
 import ./rules/samples { line }
 
 with test_tabs
 
-fn finish_day(tab: BrowserTab, lower_height: Int) -> Text {
-  tab.type("Height of Dam B", "{lower_height}")
-  tab.type("Time of day", "1440")
-  tab.texts(css(".coach p span")).join("")
-}
-
 test "stars come from finishing a day, and a dearer win doesn't take them away" {
   set_time_limit(120s)
   tab = open_game()
   draw_lines(tab, untuned_design)
-  _ = finish_day(tab, 20)
+  tab.type("Height of Dam B", "20")
+  finish(tab, :day)
   expect tab.count(css(".met")) == 0
-  expect finish_day(tab, 100).starts_with("Save ${371 - 219}M to meet the budget.")
+  tab.type("Height of Dam B", "100")
+  finish(tab, :day)
+  expect detail(tab).starts_with("Save ${371 - 219}M to meet the budget.")
   expect tab.count(css(".met")) == 1
-  expect finish_day(tab, 37) == "You beat the surveyor by $7M. Try another valley."
+  tab.type("Height of Dam B", "37")
+  finish(tab, :day)
+  expect detail(tab) == "You beat the surveyor by $7M. Try another valley."
   expect total(tab) == "$168M"
-  expect finish_day(tab, 57).ends_with("Save ${202 - 174}M more to beat the surveyor.")
+  tab.type("Height of Dam B", "57")
+  finish(tab, :day)
+  expect detail(tab).ends_with("Save ${202 - 174}M more to beat the surveyor.")
   tab.reload()
   expect tab.count(css(".met")) == 3 and tab.is_visible("Best so far: $168M")
   expect total(tab) == "$202M"
@@ -35,13 +36,14 @@ test "a meter too much, in the middle of a winning day, drowns the village and e
   draw(tab, line(56, 44, 56, 52))
   tab.type("Height of Dam B", "7")
   draw(tab, line(70, 24, 58, 48))
-  tab.type("Time of day", "1200")
+  set_clock(tab, :day, 1200)
   tab.click("Resume")
   tab.type("Height of Dam B", "8")
   wait(5s)
   expect advice(tab) == "This drowns 13 houses in Kelthwaite" and tab.count(css(".met")) == 0
   expect tab.is_disabled("Run the day") and tab.is_disabled("Time of day")
-  _ = finish_day(tab, 7)
+  tab.type("Height of Dam B", "7")
+  finish(tab, :day)
   expect tab.count(css(".met")) == 3
 }
 
@@ -49,7 +51,7 @@ test "each valley keeps its own design, and leaving one ends its day and its his
   set_time_limit(120s)
   tab = open_game()
   draw_lines(tab, untuned_design)
-  tab.type("Time of day", "1440")
+  finish(tab, :day)
   tab.click("Next valley")
   wait(1s)
   expect tab.address().ends_with("?valley=2") and advice(tab) == "Dam a high valley"
@@ -170,7 +172,7 @@ test "a save for another valley leaves this one's day and its Undo alone" {
   set_time_limit(120s)
   (first, second) = (open_game("/?valley=1"), open_game("/?valley=3"))
   draw_lines(first, untuned_design)
-  first.type("Time of day", "600")
+  set_clock(first, :day, 600)
   draw(second, low_dam)
   expect first.value("Time of day") == "600" and first.is_enabled("Undo")
 }
@@ -198,7 +200,7 @@ test "an old save still has its price and its stars, and runs the day that the a
   tab.reload()
   expect total(tab) == "$218M" and tab.is_visible("Best so far: $218M")
   expect tab.count(css(".met")) == 2 and tab.has_text(css(".brief"), "needs 360 MW")
-  tab.type("Time of day", "1440")
+  finish(tab, :day)
   expect advice(tab) == "★★ The lights stayed on for all 18 hours"
-  expect tab.texts(css(".amount b"))[0] == "987,220 m³"
+  expect upper(tab) == "987,220 m³"
 }

@@ -1,40 +1,10 @@
 // Every lake's outlet is always marked, and no claim says what the page draws.
-import test_tabs { BrowserTab, css, wait }
-import ./player { advice, card, draw, map, open_game, pull }
+import test_tabs { css, wait }
+import ./player { advice, card, desktop, draw, lake_rings, map, open_game, phone, pond_rings, pull }
 import ./rules/designs { dams_at_edges, deep_tunnel, high_dam, slanting_dam }
-import ./rules/grid { columns, rows }
 import ./rules/samples { line }
 
 with test_tabs
-
-pub const windows = [(1440, 900), (390, 800)]
-
-fn open_in(window: (Int, Int)) -> BrowserTab {
-  tab = open_game()
-  tab.resize(window.0, window.1)
-  tab
-}
-
-// The cells that have these rings. Each ring has to be centered on its cell, and wholly in the
-// window.
-fn ringed(tab: BrowserTab, rings: Str) -> List<(Int, Int)> {
-  if tab.count(rings) == 0 { return [] }
-  (frame, window) = (tab.bounding_box(map), tab.bounding_box(css("html")))
-  var cells = List<(Int, Int)>()
-  for ring in tab.bounding_boxes(rings) {
-    x = (ring.x + ring.width / 2.0 - frame.x) / frame.width * F64(columns) - 0.5
-    y = (ring.y + ring.height / 2.0 - frame.y) / frame.height * F64(rows) - 0.5
-    expect x.is_near(x.round(), 0.1) and y.is_near(y.round(), 0.1)
-    expect ring.width >= 5.0 and ring.x >= 0.0 and ring.x + ring.width <= window.width
-    cells.push((x.round().to_int_clamped(), y.round().to_int_clamped()))
-  }
-
-  cells.sorted()
-}
-
-pub fn lake_rings(tab: BrowserTab) -> List<(Int, Int)> { ringed(tab, css(".pin .ring:not(.pond)")) }
-
-pub fn pond_rings(tab: BrowserTab) -> List<(Int, Int)> { ringed(tab, css(".pin .ring.pond")) }
 
 test "a lake and its pond are ringed as the dam is drawn, at any size, until it's taken back" {
   set_time_limit(120s)
@@ -68,7 +38,7 @@ test "the rings come after the canvases and every label, so that none of those c
 
 test "an outlet on any edge of the map has its ring, and the page still fits" {
   set_time_limit(120s)
-  tab = open_in(each(windows))
+  tab = open_game(window: each(desktop, phone))
   for (dam, outlet) in dams_at_edges {
     draw(tab, dam)
     expect lake_rings(tab) == [outlet] and pond_rings(tab).is_empty()
@@ -79,8 +49,7 @@ test "an outlet on any edge of the map has its ring, and the page still fits" {
 
 test "a far outlet on the east edge is pointed out, and a phone doesn't scroll sideways for it" {
   set_time_limit(120s)
-  tab = open_game("/?valley=4")
-  tab.resize(390, 800)
+  tab = open_game("/?valley=4", window: phone)
 
   // This holds the pulse round the ring at its widest.
   tab.set_reduced_motion(true)
@@ -95,7 +64,7 @@ test "a far outlet on the east edge is pointed out, and a phone doesn't scroll s
 
 test "the rings stay on the outlets while a day fills and drains the lakes" {
   set_time_limit(120s)
-  tab = open_in(each(windows))
+  tab = open_game(window: each(desktop, phone))
   tab.set_frame_rate(2)
   for part in [high_dam, slanting_dam, deep_tunnel] { draw(tab, part) }
 

@@ -2,12 +2,12 @@
 // helper that runs outside the sandbox, so a plain `stet test` leaves them to test/rings_seen.sh.
 import math { tau }
 import test_tabs { BoundingBox, BrowserTab, TestColor, browser_only, css }
-import ./player { draw, open_game, pull }
-import ./rings { lake_rings, pond_rings, windows }
+import ./player {
+  desktop, draw, lake_rings, open_game, phone, pond_rings, pull, set_clock, set_wind,
+}
 import ./rules/designs { dams_at_edges, deep_tunnel, high_dam, slanting_dam }
 import ./rules/samples { line }
 import ./rules/span { Span }
-import ./wind { set_wind }
 
 with test_tabs
 with Screenshots = process("screenshots.py")
@@ -20,14 +20,8 @@ port Screenshots {
 // A pond's ring has a rim that's thinner than a pixel, which only a sharper screen shows as white.
 const sharpness = 2.0
 
-fn open_sharp(window: (Int, Int)) -> BrowserTab {
-  tab = open_game()
-  tab.resize(window.0, window.1, pixel_ratio: sharpness)
-
-  // The pulse round a far outlet is orange too, and this keeps it clear of the ring.
-  tab.set_reduced_motion(true)
-  tab
-}
+// The pulse round a far outlet is orange too, and this keeps it clear of the ring.
+fn hold_pulses(tab: BrowserTab) { tab.set_reduced_motion(true) }
 
 fn is_orange(color: TestColor) -> Bool {
   color.r >= 230 and 100 <= color.g <= 150 and color.b <= 70
@@ -68,7 +62,8 @@ fn count_rings_seen(tab: BrowserTab, scene: Str) -> Int {
 test "a lake's ring and its pond's smaller one can be seen, during the drag and after it" {
   browser_only()
   set_time_limit(120s)
-  tab = open_sharp(each(windows))
+  tab = open_game(window: each(desktop, phone), pixel_ratio: sharpness)
+  hold_pulses(tab)
   pull(tab, line(46, 33, 50, 56))
   expect count_rings_seen(tab, "dragging") == 2
   tab.pointer_up()
@@ -80,7 +75,8 @@ test "a lake's ring and its pond's smaller one can be seen, during the drag and 
 test "a ring can be seen whole on any edge of the map" {
   browser_only()
   set_time_limit(120s)
-  tab = open_sharp(each(windows))
+  tab = open_game(window: each(desktop, phone), pixel_ratio: sharpness)
+  hold_pulses(tab)
   for index, (dam, outlet) in dams_at_edges {
     draw(tab, dam)
     for span in Span.all {
@@ -101,7 +97,8 @@ const dams_at_corners = [
 test "no panel or control beside the map hides a ring, in any layout of a day or a week" {
   browser_only()
   set_time_limit(120s)
-  tab = open_sharp((1000, 700))
+  tab = open_game(window: (1000, 700), pixel_ratio: sharpness)
+  hold_pulses(tab)
 
   // This brings up a button, which is just under the week's map in a wide window.
   tab.click("Week")
@@ -125,11 +122,12 @@ test "no panel or control beside the map hides a ring, in any layout of a day or
 test "the rings can be seen by night and by day" {
   browser_only()
   set_time_limit(120s)
-  tab = open_sharp(each(windows))
+  tab = open_game(window: each(desktop, phone), pixel_ratio: sharpness)
+  hold_pulses(tab)
   for part in [high_dam, slanting_dam, deep_tunnel] { draw(tab, part) }
 
-  for minute in ["60", "720"] {
-    tab.type("Time of day", minute)
+  for minute in [60, 720] {
+    set_clock(tab, :day, minute)
     expect count_rings_seen(tab, "minute-{minute}") == 3
   }
 }

@@ -1,21 +1,13 @@
 // Setting the clock by pressing the chart, or dragging along it.
 import test_tabs { BrowserTab, css }
-import ./player { build, open_game }
+import ./player { open_week_with, reading, record }
 import ./rules/designs { week_winner }
 import ./rules/samples { at }
 import ./rules/span { Span }
-import ./week { reading, record }
 
 with test_tabs
 
 const chart = css(".chart")
-
-fn open_winner(width: Int, height: Int) -> BrowserTab {
-  tab = open_game("/?valley=1&run=week")
-  build(tab, week_winner)
-  tab.resize(width, height)
-  tab
-}
 
 // How far along the chart a time is drawn, in pixels.
 fn across(tab: BrowserTab, span: Span, time: Int) -> F64 {
@@ -35,7 +27,8 @@ fn press(tab: BrowserTab, x: F64) {
 test "a press on the chart sets the clock to the time that's under it" {
   set_time_limit(120s)
   (width, height, week_slack, day_slack) = each((390, 800, 30, 5), (1440, 900, 14, 2))
-  tab = open_winner(width, height)
+  tab = open_week_with(week_winner)
+  tab.resize(width, height)
   for (span, slack, times) in [
     (Span.week, week_slack, [at(0, 6), at(3, 12), at(6, 18)]),
     (Span.day, day_slack, [at(0, 1), at(0, 6), at(0, 23)]),
@@ -52,7 +45,8 @@ test "a press on the chart sets the clock to the time that's under it" {
 test "a drag past either end reaches it, and then the arrow keys move a minute" {
   set_time_limit(120s)
   (width, height) = each((390, 800), (1440, 900))
-  tab = open_winner(width, height)
+  tab = open_week_with(week_winner)
+  tab.resize(width, height)
   press(tab, across(tab, :week, at(3, 12)))
   tab.point_at(chart, -12.0, 30.0)
   expect reading(tab)[0] == "Monday 00:00"
@@ -74,7 +68,8 @@ fn expect_clock_at(tab: BrowserTab, x: F64) {
 test "the clock follows a mouse or a finger to within a pixel, from one end of the chart to the other" {
   set_time_limit(240s)
   (width, height) = each((320, 568), (700, 800), (2560, 1440))
-  tab = open_winner(width, height)
+  tab = open_week_with(week_winner)
+  tab.resize(width, height)
   for span in Span.all {
     tab.click(span.label)
     end = across(tab, span, span.minutes()).floor()
@@ -111,7 +106,8 @@ test "the clock follows a mouse or a finger to within a pixel, from one end of t
 
 test "a swipe up from the chart scrolls a phone" {
   set_time_limit(120s)
-  tab = open_winner(390, 800)
+  tab = open_week_with(week_winner)
+  tab.resize(390, 800)
   tab.finger_down(chart, 100.0, 30.0)
   tab.finger_move(chart, 100.0, -120.0)
   tab.finger_up()

@@ -1,11 +1,10 @@
 // The map keeps its place and its size from the start of a drag to its end. These tabs' scrollbars
 // take up no room, so test/scrollbars.mjs has the windows whose scrollbars do.
 import test_tabs { BrowserTab, css }
-import ./player { advice, draw, draw_lines, map, open_game, pixel, total }
+import ./player { advice, draw, draw_lines, finish, map, open_game, phone, pixel, record, total }
 import ./rules/design { Line }
 import ./rules/designs { deep_tunnel, high_dam, low_dam, untuned_design }
 import ./rules/grid { Spot }
-import ./week { finish_day, record }
 
 with test_tabs
 
@@ -29,8 +28,7 @@ fn slide_on_still_map(tab: BrowserTab, path: Line) {
 test "a finger draws where it aims on a phone that's scrolled down to the sliders" {
   set_time_limit(240s)
   (span, is_scrolled_early) = each(("day", false), ("week", false), ("day", true))
-  tab = open_game("/?valley=1&run={span}")
-  tab.resize(390, 800)
+  tab = open_game("/?valley=1&run={span}", window: phone)
   draw(tab, high_dam)
   if is_scrolled_early { scroll(tab, 170) }
   slide_on_still_map(tab, low_dam)
@@ -39,7 +37,7 @@ test "a finger draws where it aims on a phone that's scrolled down to the slider
   slide_on_still_map(tab, Line { from: deep_tunnel.to, to: deep_tunnel.from })
   expect advice(tab) == "Ready to run" and total(tab) == "$202M"
   if span == "day" {
-    finish_day(tab)
+    finish(tab, :day)
     expect record(tab) == (2, "Best so far: $202M")
   }
 }

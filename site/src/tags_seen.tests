@@ -1,6 +1,6 @@
 // Where the map's tags are on the screen.
 import test_tabs { BoundingBox, BrowserTab, css }
-import ./player { draw, draw_lines, map, open_game }
+import ./player { draw, draw_lines, map, open_game, phone }
 import ./rules/design { Design, Line, dam_parts }
 import ./rules/designs { dams_at_edges, untuned_design }
 import ./rules/grid { Spot, columns }
@@ -32,8 +32,7 @@ fn hidden_houses(tab: BrowserTab, valley: Valley) -> Int {
 test "no tag hides a house of Kelthwaite on a phone, as the valley opens or once it's dammed" {
   set_time_limit(120s)
   valley = Valley(1)
-  tab = open_game("/?valley=1&run=week")
-  tab.resize(390, 800)
+  tab = open_game("/?valley=1&run=week", window: phone)
   for span in ["Week", "Day"] {
     tab.click(span)
     expect tab.texts(tags) == ["Try a dam here", "Try a dam here"]
@@ -46,8 +45,7 @@ test "no tag hides a house of Kelthwaite on a phone, as the valley opens or once
 
 test "no hint's tag hides a house of Alderthwaite on a phone" {
   set_time_limit(120s)
-  tab = open_game("/?valley=18")
-  tab.resize(390, 800)
+  tab = open_game("/?valley=18", window: phone)
   tab.click("Hints")
   expect tab.count(tags) == 2 and hidden_houses(tab, Valley(18)) == 0
 }

@@ -1,29 +1,12 @@
 // The week, as a player meets it.
 import test_tabs { BrowserTab, css, wait }
-import ./player { advice, build, open_game, total }
+import ./player {
+  advice, bring_back, build, finish, open_game, reading, record, says, set_clock, total, upper,
+}
 import ./rules/designs { day_winner, day_winner_in_valley_6, design_of, week_winner }
 import ./rules/samples { at, line }
 
 with test_tabs
-
-const bring_back = "Bring back best"
-
-pub fn seek(tab: BrowserTab, time: Int) { tab.type("Time of week", "{time}") }
-
-pub fn finish_week(tab: BrowserTab) { seek(tab, at(7, 0)) }
-
-pub fn finish_day(tab: BrowserTab) { tab.type("Time of day", "1440") }
-
-pub fn reading(tab: BrowserTab) -> List<Text> { tab.texts(css(".reading > *")) }
-
-pub fn upper(tab: BrowserTab) -> Text { tab.texts(css(".amount b"))[0] }
-
-pub fn says(tab: BrowserTab, words: Str) -> Bool { tab.has_text(css(".coach"), words) }
-
-// The stars, and the line that gives the best price.
-pub fn record(tab: BrowserTab) -> (Int, Text) {
-  (tab.count(css(".met")), tab.texts(css(".brief small")).join(""))
-}
 
 fn is_on(tab: BrowserTab, span: Str) -> Bool { tab.attribute(span, "aria-pressed") == "true" }
 
@@ -48,7 +31,7 @@ test "the day's winner loses the week, and switching is no step for Undo" {
   set_time_limit(240s)
   tab = open_game()
   build(tab, day_winner)
-  finish_day(tab)
+  finish(tab, :day)
   expect record(tab) == (3, "Best so far: $168M")
   tab.click("Week")
   expect total(tab) == "$168M" and record(tab) == (0, "") and reading(tab) == ["14,245 MWh needed"]
@@ -60,20 +43,20 @@ test "the day's winner loses the week, and switching is no step for Undo" {
     (at(3, 0), "Thursday 00:00", "6,002"),
     (at(3, 6), "Thursday 06:00", "6,149,500"),
   ] {
-    seek(tab, time)
+    set_clock(tab, :week, time)
     expect reading(tab)[0] == clock and upper(tab) == "{units} m³"
     expect tab.texts(css(".amount b"))[2] == "6,149,500 m³"
   }
 
   expect advice(tab) == "The lights are on"
-  finish_week(tab)
+  finish(tab, :week)
   expect reading(tab) == ["Sunday 24:00", "12,882 of 14,245 MWh"] and record(tab) == (0, "")
   expect advice(tab) == "Lit 114 h 56 min of 126 h, first out Wednesday 17:43"
   expect says(tab, "The pumps drained the lower lake")
 
   tab.type("Height of Dam B", "57")
   expect reading(tab)[0] == "Forecast: out on Wednesday at 16:29"
-  finish_week(tab)
+  finish(tab, :week)
   expect advice(tab) == "Lit 112 h 7 min of 126 h, first out Wednesday 16:29"
     and says(tab, "The upper lake was full")
   tab.click("Day")
@@ -113,13 +96,13 @@ test "a week is won at its last minute, and it and the day each keep their own b
   set_time_limit(240s)
   tab = open_game()
   build(tab, day_winner)
-  finish_day(tab)
+  finish(tab, :day)
   tab.click("Week")
   tab.click("Clear")
   build(tab, week_winner)
-  seek(tab, at(6, 23, 59))
+  set_clock(tab, :week, at(6, 23, 59))
   expect total(tab) == "$180M" and record(tab) == (0, "")
-  finish_week(tab)
+  finish(tab, :week)
   expect upper(tab) == "3,623,278 m³" and record(tab) == (2, "Best so far: $180M")
 
   for (dam_a, dam_b, price, out, blame) in [
@@ -128,7 +111,7 @@ test "a week is won at its last minute, and it and the day each keep their own b
   ] {
     tab.type("Height of Dam A", "{dam_a}")
     tab.type("Height of Dam B", "{dam_b}")
-    finish_week(tab)
+    finish(tab, :week)
     expect total(tab) == price and advice(tab).ends_with(out) and says(tab, blame)
     expect record(tab) == (2, "Best so far: $180M")
   }
@@ -147,12 +130,12 @@ test "nothing is lifted on a night with no wind" {
   tab = open_game("/?valley=6&run=week")
   build(tab, day_winner_in_valley_6)
   for time in [at(3, 0), at(3, 3), at(3, 5, 59), at(3, 6)] {
-    seek(tab, time)
+    set_clock(tab, :week, time)
     expect upper(tab) == "846,534 m³"
     expect (advice(tab) == "There's no wind tonight") == (time < at(3, 6))
   }
 
-  finish_week(tab)
+  finish(tab, :week)
   expect total(tab) == "$156M"
     and advice(tab) == "Lit 110 h 30 min of 126 h, first out Thursday 08:30"
   expect says(tab, "The pumps drained the lower lake on Wednesday.")
@@ -165,12 +148,12 @@ test "tabs share a design and its wins, but not the choice of day or week" {
     first,
     design_of((line(101, 26, 105, 30), 76), (line(106, 52, 106, 66), 21), line(103, 27, 107, 63)),
   )
-  seek(first, at(4, 0))
+  set_clock(first, :week, at(4, 0))
   expect upper(first) == "618,534 m³"
-  finish_week(first)
+  finish(first, :week)
   expect upper(first) == "7,015,601 m³" and record(first) == (1, "Best so far: $204M")
   expect total(second) == "$204M" and is_on(second, "Day") and record(second) == (0, "")
-  finish_day(second)
+  finish(second, :day)
   expect record(second) == (1, "Best so far: $204M")
   second.click("Week")
   expect record(second) == record(first) and reading(first)[0] == "Sunday 24:00"
@@ -197,7 +180,7 @@ test "an old save keeps its day, and an old tab that saves over it leaves the we
   expect record(tab) == (0, "")
   tab.click("Clear")
   build(tab, week_winner)
-  finish_week(tab)
+  finish(tab, :week)
   for is_saved_over in [false, true] {
     if is_saved_over { tab.store(:local, "two-lakes", day_save) }
     tab.reload()
@@ -212,7 +195,7 @@ test "a tab that slept through a week's win shows it on waking, and a dearer win
   set_time_limit(120s)
   tab = open_game("/?run=week")
   build(tab, week_winner)
-  finish_week(tab)
+  finish(tab, :week)
   with_winner = tab.stored(:local, "two-lakes-weeks")
   tab.store(:local, "two-lakes-weeks", none)
   expect record(tab) == (0, "")
@@ -221,7 +204,7 @@ test "a tab that slept through a week's win shows it on waking, and a dearer win
   tab.show()
   expect record(tab) == (2, "Best so far: $180M")
   tab.type("Height of Dam A", "60")
-  finish_week(tab)
+  finish(tab, :week)
   expect advice(tab).starts_with("★") and record(tab) == (2, "Best so far: $180M")
 }
 
@@ -239,7 +222,7 @@ test "the week has its own surveyor, whose hints earn two stars and have no slac
   expect tab.count(css(".hint")) == 0
   expect tab.texts(css(".surveyor"))
     == [58, 41].map(height => "The surveyor's dam here is {height} m tall.")
-  finish_week(tab)
+  finish(tab, :week)
   expect advice(tab) == "★★ The lights stayed on for all 126 hours"
   expect record(tab) == (2, "Best so far: $178M")
   for (dam, height) in [("Height of Dam A", 58), ("Height of Dam B", 41)] {
@@ -257,8 +240,7 @@ test "the week has its own surveyor, whose hints earn two stars and have no slac
 
 test "a week that the surveyor gave up on says so, and has no budget or hints" {
   set_time_limit(120s)
-  tab = open_game("/?valley=11")
-  tab.resize(320, 568)
+  tab = open_game("/?valley=11", window: (320, 568))
   tab.click("Hints")
   expect tab.count(css(".hint")) == 2 and tab.count(css("progress")) == 1
   tab.click("Week")
@@ -275,6 +257,6 @@ test "random presses don't break a week that's under way" {
   tab = open_game("/?valley=1&run=week")
   tab.set_frame_rate(2)
   build(tab, week_winner)
-  seek(tab, at(5, 12))
+  set_clock(tab, :week, at(5, 12))
   tab.run_random_steps(25)
 }

@@ -1,15 +1,16 @@
 // What the week's chart and pictures show, and that they fit.
 import test_tabs { BrowserTab, css, open_blank_tab }
-import ./player { build, in_high_lake, map, open_game, pixel, shows_water }
+import ./player {
+  build, finish, in_high_lake, is_town_lit, map, open_game, open_week_with, phone, reading,
+  set_clock, set_every_night, set_wind, shows_water, winds,
+}
 import ./rules/designs { day_winner }
-import ./rules/grid { Spot }
 import ./rules/samples { at }
-import ./week { finish_week, reading, seek }
-import ./wind { set_every_night, set_wind, winds }
 import ./words { weekdays }
 
 with test_tabs
 
+// These include the widths on both sides of where the page changes its layout.
 const windows = [
   (320, 568), (360, 740), (390, 800), (639, 800), (640, 800), (999, 700), (1000, 700), (1280, 720),
   (1440, 900), (2560, 1440),
@@ -41,10 +42,9 @@ test "an empty week has seven named days, with each one's wind and demand" {
 
 test "a run adds the stored water and the blackouts, as far as it has gone" {
   set_time_limit(120s)
-  tab = open_game("/?valley=1&run=week")
-  build(tab, day_winner)
+  tab = open_week_with(day_winner)
   expect tab.count(css(".lit rect, rect.blackout")) == 0
-  seek(tab, at(3, 0))
+  set_clock(tab, :week, at(3, 0))
   expect starts(tab, css("rect.blackout")) == [at(2, 17, 43)]
   expect tab.count(css(".lit rect")) == 18 + 18 + 12 and tab.count(css(".unlit rect")) == 7
 
@@ -53,20 +53,14 @@ test "a run adds the stored water and the blackouts, as far as it has gone" {
   expect points.starts_with("0,588.0 ") and points.contains(" 360,12.0 ")
   expect points.contains(" 1440,474.7 ") and points.trim().ends_with(" 4320,587.4")
 
-  finish_week(tab)
+  finish(tab, :week)
   tab.click("Edit design")
   expect starts(tab, css("rect.blackout")) == [at(2, 17, 43), at(4, 23, 17), at(5, 19, 56)]
 }
 
-fn is_town_lit(tab: BrowserTab) -> Bool {
-  (x, y) = pixel(tab, Spot { x: 25, y: 37 })
-  tab.color_at(map, x, y + 1.5).r > 200
-}
-
 test "the map and the side view follow the week, and a blackout lasts until dawn" {
   set_time_limit(120s)
-  tab = open_game("/?valley=1&run=week")
-  build(tab, day_winner)
+  tab = open_week_with(day_winner)
   for (time, is_lit, has_water) in [
     (at(2, 6), true, true),
     (at(2, 17, 42), true, false),
@@ -74,20 +68,19 @@ test "the map and the side view follow the week, and a blackout lasts until dawn
     (at(3, 5, 59), false, true),
     (at(3, 6), true, true),
   ] {
-    seek(tab, time)
+    set_clock(tab, :week, time)
     expect is_town_lit(tab) == is_lit and shows_water(tab, in_high_lake) == has_water
   }
 
   for (time, is_daylight) in [(at(5, 12), true), (at(6, 1), false)] {
-    seek(tab, time)
+    set_clock(tab, :week, time)
     expect (tab.color_at(css("#side"), 330.0, 4.0).b > 200) == is_daylight
   }
 }
 
 test "a phone shows the week's whole map with its price and budget, where the day has them" {
   set_time_limit(120s)
-  tab = open_game("/?valley=1")
-  tab.resize(390, 800)
+  tab = open_game("/?valley=1", window: phone)
   frame = tab.bounding_box(map)
   tab.click("Week")
   expect tab.texts(css(".tally span")) == ["Your design $0M", "Budget $223M"]
@@ -100,9 +93,8 @@ test "a phone shows the week's whole map with its price and budget, where the da
 
 test "nothing in a lost week's chart or advice covers anything else, in a window of any size" {
   set_time_limit(240s)
-  tab = open_game("/?valley=1&run=week")
-  build(tab, day_winner)
-  finish_week(tab)
+  tab = open_week_with(day_winner)
+  finish(tab, :week)
   for (width, height) in windows {
     tab.resize(width, height)
     boxes = tab.bounding_boxes(
@@ -117,9 +109,8 @@ test "nothing in a lost week's chart or advice covers anything else, in a window
 
 test "a forecast that changes length moves no slider on a phone" {
   set_time_limit(120s)
-  tab = open_game("/?valley=1&run=week")
-  build(tab, day_winner)
-  finish_week(tab)
+  tab = open_week_with(day_winner)
+  finish(tab, :week)
   tab.resize(390, 800)
   height = tab.bounding_box(css(".timeline")).height
   tab.type("Height of Dam B", "57")
@@ -143,7 +134,7 @@ test "a finger sets each night on a phone, without moving the clock or another n
   places = tab.bounding_boxes(css("select, #works"))
   expect places.all(box => box.width >= 44.0 and box.height >= 36.0)
   for night, weekday in weekdays {
-    seek(tab, at(3, 12))
+    set_clock(tab, :week, at(3, 12))
     tab.tap("Wind on {weekday}")
     expect tab.is_focused("Wind on {weekday}") and reading(tab)[0] == "Thursday 12:00"
     set_wind(tab, weekday, 6)
@@ -165,7 +156,7 @@ test "a changed wind's marks, button and advice cover nothing, in a window of an
   tab = if each(true, false) { open_on_touch_screen() } else { open_game("/?valley=1&run=week") }
   build(tab, day_winner)
   set_every_night(tab, each(0, 6))
-  finish_week(tab)
+  finish(tab, :week)
   for (width, height) in windows {
     tab.resize(width, height)
     boxes = tab.bounding_boxes(

@@ -1,33 +1,15 @@
 // Changing a night's wind, as a player meets it.
 import test_tabs { BrowserTab, css, wait }
-import ./player { advice, build, open_game, total }
+import ./player {
+  advice, build, finish, open_game, open_week_with, reading, record, says, set_clock,
+  set_every_night, set_wind, total, upper, winds,
+}
 import ./rules/designs { day_winner, day_winner_in_valley_6, design_of, week_winner }
 import ./rules/samples { at, line }
-import ./week { finish_day, finish_week, reading, record, says, seek, upper }
-import ./words { weekdays }
 
 with test_tabs
 
 const usual_wind = "Usual wind"
-
-pub fn set_wind(tab: BrowserTab, weekday: Str, wind: Int) {
-  tab.type("Wind on {weekday}", "{wind}×")
-}
-
-pub fn set_every_night(tab: BrowserTab, wind: Int) {
-  for weekday in weekdays { set_wind(tab, weekday, wind) }
-}
-
-// A digit for each night, on which the controls and the chart's bars have to agree.
-pub fn winds(tab: BrowserTab) -> Text {
-  chosen = weekdays.map(weekday => tab.value("Wind on {weekday}"))
-  bars = List.filled_by(7, night => css("rect.wind:nth-of-type({2 * night + 2})"))
-  for night, bar in bars {
-    expect tab.attribute(bar, "height")?.to_int() == chosen[night].to_int().map(wind => wind * 100)
-  }
-
-  chosen.join("")
-}
 
 fn marked(tab: BrowserTab) -> List<Text> {
   tab.texts(css(".winds label span")).filter(name => name.ends_with("*"))
@@ -64,16 +46,15 @@ test "the keyboard sets a night from 0 to 6 with nothing drawn, and a changed on
 
 test "a windless Wednesday loses the winner its week, until the usual wind is put back" {
   set_time_limit(120s)
-  tab = open_game("/?valley=1&run=week")
-  build(tab, week_winner)
+  tab = open_week_with(week_winner)
   set_wind(tab, "Wednesday", 0)
   for time in [at(2, 0), at(2, 3), at(2, 5, 59), at(2, 6)] {
-    seek(tab, time)
+    set_clock(tab, :week, time)
     expect upper(tab) == "3,623,278 m³"
     expect (advice(tab) == "There's no wind tonight") == (time < at(2, 6))
   }
 
-  finish_week(tab)
+  finish(tab, :week)
   expect advice(tab) == "Lit 120 h 27 min of 126 h, first out Wednesday 18:27"
   expect says(tab, "The pumps drained the lower lake on Tuesday.")
   expect reading(tab)[1] == "13,523 of 14,245 MWh" and tab.count(css("rect.blackout")) == 1
@@ -85,10 +66,9 @@ test "a windless Wednesday loses the winner its week, until the usual wind is pu
 
 test "a week that's lit through a calmer Sunday earns its stars and its best price" {
   set_time_limit(120s)
-  tab = open_game("/?valley=1&run=week")
-  build(tab, week_winner)
+  tab = open_week_with(week_winner)
   set_wind(tab, "Sunday", 3)
-  finish_week(tab)
+  finish(tab, :week)
   expect advice(tab) == "★★ The lights stayed on for all 126 hours"
   expect record(tab) == (2, "Best so far: $180M") and upper(tab) == "1,760,824 m³"
   set_wind(tab, "Sunday", 2)
@@ -98,19 +78,18 @@ test "a week that's lit through a calmer Sunday earns its stars and its best pri
 
 test "a cheaper design that needs a week of gales doesn't replace the best" {
   set_time_limit(120s)
-  tab = open_game("/?valley=1&run=week")
-  build(tab, week_winner)
-  finish_week(tab)
+  tab = open_week_with(week_winner)
+  finish(tab, :week)
   tab.click("Clear")
   build(tab, day_winner)
   set_every_night(tab, 6)
   expect reading(tab)[0] == "Forecast: lit all week"
-  finish_week(tab)
+  finish(tab, :week)
   expect advice(tab) == "The lights stayed on for all 126 hours" and says(tab, "It earns no stars")
   expect total(tab) == "$168M" and record(tab) == (2, "Best so far: $180M")
   tab.reload()
   tab.click("Bring back best")
-  finish_week(tab)
+  finish(tab, :week)
   expect total(tab) == "$180M" and advice(tab).starts_with("★★ The lights stayed on")
 }
 
@@ -119,14 +98,14 @@ test "a change stops a run, and a week that's lost for want of wind says so" {
   tab = open_game("/?valley=1&run=week")
   tab.set_frame_rate(2)
   build(tab, week_winner)
-  seek(tab, at(4, 12))
+  set_clock(tab, :week, at(4, 12))
   set_wind(tab, "Monday", 1)
   expect advice(tab) == "Ready to run" and tab.is_visible("Run the week")
-  seek(tab, at(0, 6))
+  set_clock(tab, :week, at(0, 6))
   expect upper(tab) == "2,267,696 m³"
-  seek(tab, at(2, 23))
+  set_clock(tab, :week, at(2, 23))
   expect advice(tab) == "Lights out on Wednesday at 22:30"
-  finish_week(tab)
+  finish(tab, :week)
   expect advice(tab) == "Lit 114 h 19 min of 126 h, first out Monday 13:49"
   expect says(tab, "There was too little wind") and not says(tab, "tunnel")
   expect tab.count(css("rect.blackout")) == 2
@@ -137,11 +116,11 @@ test "a change stops a run, and a week that's lost for want of wind says so" {
   wait(1s)
   expect advice(tab) == "Ready to run" and reading(tab)[0] == "Forecast: out on Monday at 06:00"
   for day in 0..7 {
-    seek(tab, at(day, 6))
+    set_clock(tab, :week, at(day, 6))
     expect upper(tab) == "0 m³"
   }
 
-  finish_week(tab)
+  finish(tab, :week)
   expect advice(tab) == "Lit 0 h 0 min of 126 h, first out Monday 06:00"
   expect says(tab, "There was too little wind") and not says(tab, "tunnel")
   expect reading(tab)[1] == "0 of 14,245 MWh" and upper(tab) == "0 m³"
@@ -155,14 +134,14 @@ test "lakes that win the usual week aren't blamed for a windless Monday" {
     design_of((line(14, 50, 23, 50), 74), (line(84, 34, 84, 40), 36), line(20, 49, 83, 36)),
   )
   set_wind(tab, "Monday", 0)
-  finish_week(tab)
+  finish(tab, :week)
   expect advice(tab) == "Lit 108 h 0 min of 126 h, first out Monday 06:00"
   expect says(tab, "There was too little wind")
   set_every_night(tab, 0)
-  finish_week(tab)
+  finish(tab, :week)
   expect says(tab, "There was too little wind") and reading(tab)[1] == "0 of 11,760 MWh"
   tab.click(usual_wind)
-  finish_week(tab)
+  finish(tab, :week)
   expect record(tab) == (2, "Best so far: $231M")
 }
 
@@ -174,20 +153,19 @@ test "a calmer night is blamed before the drop, unless a lake has stopped the pu
     design_of((line(60, 44, 75, 59), 119), (line(17, 29, 20, 26), 49), line(70, 53, 19, 28)),
   )
   set_wind(tab, "Monday", 2)
-  finish_week(tab)
+  finish(tab, :week)
   expect advice(tab) == "Lit 119 h 46 min of 126 h, first out Monday 19:50"
   expect says(tab, "There was too little wind")
   tab.click(usual_wind)
   set_wind(tab, "Tuesday", 0)
-  finish_week(tab)
+  finish(tab, :week)
   expect advice(tab) == "Lit 110 h 14 min of 126 h, first out Tuesday 18:33"
   expect says(tab, "The lakes came too near to one level")
 }
 
 test "Undo and Redo pass over a change of wind" {
   set_time_limit(120s)
-  tab = open_game("/?valley=1&run=week")
-  build(tab, week_winner)
+  tab = open_week_with(week_winner)
   tab.click("Clear")
   set_wind(tab, "Friday", 5)
   tab.press_in("Wind on Friday", "ctrl+z")
@@ -203,11 +181,11 @@ test "a night that's usually windless can be given some wind" {
   build(tab, day_winner_in_valley_6)
   expect winds(tab) == "3460433"
   set_wind(tab, "Thursday", 1)
-  seek(tab, at(3, 3))
+  set_clock(tab, :week, at(3, 3))
   expect advice(tab) == "Pumping uphill"
-  seek(tab, at(3, 6))
+  set_clock(tab, :week, at(3, 6))
   expect upper(tab) == "3,300,918 m³"
-  finish_week(tab)
+  finish(tab, :week)
   expect advice(tab) == "Lit 118 h 26 min of 126 h, first out Thursday 16:26"
   expect says(tab, "The pumps drained the lower lake on Wednesday.")
   expect tab.count(css("rect.blackout")) == 1
@@ -227,7 +205,7 @@ test "the wind belongs to the tab, and lasts until a reload or another valley" {
   second.click("Undo")
   first.click("Day")
   expect first.count(css("select")) == 0 and not first.is_visible(usual_wind)
-  finish_day(first)
+  finish(first, :day)
   expect advice(first) == "★★ The lights stayed on for all 18 hours"
   first.click("Week")
   first.click("Clear")
@@ -246,8 +224,7 @@ test "the wind belongs to the tab, and lasts until a reload or another valley" {
 
 test "Help explains the wind, and opens at its top on a phone" {
   set_time_limit(120s)
-  tab = open_game()
-  tab.resize(320, 568)
+  tab = open_game(window: (320, 568))
   tab.click("Help")
   expect tab.has_text(css("dialog"), "Set any night's wind from 0 to 6")
   expect tab.bounding_box(css("dialog h2")).y > tab.bounding_box(css("dialog")).y
