@@ -1,9 +1,9 @@
 import test_tabs { css, role, wait }
 import ./player {
-  advice, card, color, draw, draw_lines, finish, in_high_lake, in_low_lake, map, open_game, phone,
-  pixel, point, pull, set_clock, shows_water, total,
+  advice, build, card, color, draw, draw_lines, finish, in_high_lake, in_low_lake, map, open_game,
+  phone, pixel, point, pull, set_clock, shows_water, total,
 }
-import ./rules/design { Design }
+import ./rules/design { Dam, Design }
 import ./rules/designs { dam_below_village, high_dam, low_dam, untuned_design }
 import ./rules/grid { Spot }
 import ./rules/samples { line }
@@ -79,6 +79,40 @@ test "a lake over the village fails the design, and its houses turn red" {
   (x, y) = pixel(tab, Spot { x: 100, y: 26 })
   wall = tab.color_at(map, x, y + 1.5)
   expect wall.r > 200 and wall.g < 60
+}
+
+test "the advice counts the houses that are drowned or built over, and names their places" {
+  set_time_limit(120s)
+  tab = open_game()
+  build(tab, Design { dam_a: Dam { line: line(18, 28, 18, 48), height: 60 } })
+  expect advice(tab) == "This drowns 57 houses in Ravenbridge and Kelthwaite"
+  tab.click("Clear")
+  build(tab, Design { dam_a: Dam { line: line(108, 85, 114, 85), height: 20 } })
+  expect advice(tab) == "A wall runs through 2 houses in Mossgill"
+}
+
+test "the dams have to hold two lakes, at least 10 m apart in height" {
+  set_time_limit(120s)
+  tab = open_game()
+  for (height, decimeters, title) in [
+    (25, 95, "The lakes are nearly level"),
+    (26, 105, "Join the lakes"),
+  ] {
+    design = Design {
+      dam_a: Dam { line: line(64, 83, 44, 79), height },
+      dam_b: Dam { line: line(53, 73, 67, 73), height: 59 },
+    }
+
+    works = Valley(1).build(design)
+    (some(a), some(b)) = (works.lake(:dam_a), works.lake(:dam_b)) else panic("both hold lakes")
+    build(tab, design)
+    expect (a.level - b.level).abs() == decimeters and advice(tab) == title
+    tab.click("Clear")
+  }
+
+  build(tab, Design { dam_a: Dam { line: line(48, 66, 58, 76), height: 50 } })
+  build(tab, Design { dam_b: Dam { line: low_dam, height: 57 } })
+  expect advice(tab) == "Both dams hold the same lake"
 }
 
 // Dam B's eight cells have 0, 11, 34.3, 57, 46, 26.5, 10.6 and 0.2 m of wall, so it costs 350 m ×

@@ -1,9 +1,10 @@
 import test_tabs { BrowserTab, css, wait }
 import ./player {
-  advice, draw_lines, finish, in_high_lake, in_low_lake, is_town_lit, open_game, reading, says,
-  set_clock, shows_water,
+  advice, build, card, detail, draw_lines, finish, in_high_lake, in_low_lake, is_town_lit,
+  open_game, reading, says, set_clock, shows_water, total, upper,
 }
-import ./rules/designs { untuned_design }
+import ./rules/designs { deep_tunnel, design_of, high_dam, low_dam, untuned_design }
+import ./rules/samples { at, line }
 
 with test_tabs
 
@@ -62,6 +63,49 @@ test "a blackout names the lake that was too small, and a change ends the day" {
   expect says(tab, "The pumps drained the lower lake. Raise Dam B")
 }
 
+test "Dam B can hold the upper lake, whose filling stops the pumps" {
+  set_time_limit(120s)
+  tab = open_game()
+  build(tab, design_of((low_dam, 57), (high_dam, 40), line(60, 68, 70, 24)))
+  expect total(tab) == "$185M"
+  set_clock(tab, :day, at(0, 3, 22))
+  expect advice(tab) == "Pumping uphill"
+  for time in [at(0, 3, 23), at(0, 5, 59)] {
+    set_clock(tab, :day, time)
+    expect advice(tab) == "The pumps have stopped" and upper(tab) == "4,050,500 m³"
+  }
+
+  finish(tab, :day)
+  expect advice(tab) == "Lights out at 18:30, after 12 h 30 min"
+  expect detail(tab).starts_with("The upper lake gave too little. Raise Dam B")
+}
+
+test "a dam that spills round its end should be lengthened, and not raised" {
+  set_time_limit(120s)
+  (span, dam, price, title, remedy) = each(
+    (
+      Span.day,
+      (line(67, 25, 69, 27), 50),
+      "$186M",
+      "Lights out at 11:17, after 5 h 17 min",
+      "The upper lake gave too little. Lengthen Dam A",
+    ),
+    (
+      Span.week,
+      (line(67, 25, 70, 28), 60),
+      "$215M",
+      "Lit 111 h 36 min of 126 h, first out Wednesday 16:12",
+      "The upper lake was full on Tuesday. Lengthen Dam A",
+    ),
+  )
+
+  tab = open_game("/?valley=1&run={span.name}")
+  build(tab, design_of(dam, (low_dam, 57), deep_tunnel))
+  expect total(tab) == price and card(tab, :dam_a).contains("Spills round the wall's end.")
+  finish(tab, span)
+  expect advice(tab) == title and detail(tab).starts_with(remedy)
+}
+
 test "the map shows the upper lake fill and drain, and then the town go dark" {
   set_time_limit(120s)
   tab = open_game()
@@ -94,8 +138,8 @@ test "the side view shows the water move, and its ledger always has the same tot
 
   for minute in [90, 1200, 360] {
     set_clock(tab, :day, minute)
-    [upper, lower, total] = ledger(tab) else panic("the ledger should have three amounts")
-    expect upper > 0 and upper + lower == all and total == all
+    [high, low, both] = ledger(tab) else panic("the ledger should have three amounts")
+    expect high > 0 and high + low == all and both == all
   }
 
   expect 4_050_000 <= ledger(tab)[0] < 4_150_000

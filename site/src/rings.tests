@@ -1,7 +1,7 @@
 // Every lake's outlet is always marked, and no claim says what the page draws.
 import test_tabs { css, wait }
 import ./player { advice, card, desktop, draw, lake_rings, map, open_game, phone, pond_rings, pull }
-import ./rules/designs { dams_at_edges, deep_tunnel, high_dam, slanting_dam }
+import ./rules/designs { dams_at_edges, deep_tunnel, high_dam, low_dam, slanting_dam }
 import ./rules/samples { line }
 
 with test_tabs
@@ -45,6 +45,25 @@ test "an outlet on any edge of the map has its ring, and the page still fits" {
     expect not tab.overflows_horizontally(css("html"))
     tab.click("Clear")
   }
+}
+
+test "an outlet that's away from its dam has a pulse, and a far one has a tag as well" {
+  set_time_limit(120s)
+  tab = open_game()
+  draw(tab, line(73, 88, 102, 81))
+  expect card(tab, :dam_a).contains("Spills off the map, 461 m away.")
+  expect tab.count(css(".pulse")) == 1 and not tab.is_visible("Spills here")
+
+  tab.click("Clear")
+  draw(tab, line(46, 33, 50, 56))
+  expect card(tab, :dam_a).contains("Spills over a saddle 3.9 km away.")
+  expect tab.count(css(".pulse")) == 1 and tab.is_visible("Spills here")
+
+  tab.click("Clear")
+  draw(tab, low_dam)
+  tab.type("Height of Dam A", "100")
+  expect card(tab, :dam_a).contains("Spills round the wall's end.") and lake_rings(tab).size == 1
+  expect tab.count(css(".pulse")) == 0 and not tab.is_visible("Spills here")
 }
 
 test "a far outlet on the east edge is pointed out, and a phone doesn't scroll sideways for it" {

@@ -1,7 +1,8 @@
 // The week, as a player meets it.
 import test_tabs { BrowserTab, css, wait }
 import ./player {
-  advice, bring_back, build, finish, open_game, reading, record, says, set_clock, total, upper,
+  advice, bring_back, build, detail, finish, open_game, reading, record, says, set_clock, total,
+  upper,
 }
 import ./rules/designs { day_winner, day_winner_in_valley_6, design_of, week_winner }
 import ./rules/samples { at, line }
@@ -25,6 +26,13 @@ test "a link opens the week, which lasts through other valleys and reloads, and 
   expect tab.address().ends_with("?valley=2") and tab.is_focused("Day")
   tab.reload()
   expect is_on(tab, "Day") and reading(tab) == ["4,320 MWh needed"]
+}
+
+test "an address that names no valley or run opens the first valley's day" {
+  set_time_limit(120s)
+  tab = open_game("/?valley=0&run=month")
+  expect tab.texts(css("nav span")) == ["Valley 1 Birkdale"] and tab.is_disabled("Previous valley")
+  expect is_on(tab, "Day") and reading(tab) == ["2,035 MWh needed"]
 }
 
 test "the day's winner loses the week, and switching is no step for Undo" {
@@ -191,6 +199,25 @@ test "an old save keeps its day, and an old tab that saves over it leaves the we
   }
 }
 
+const week_save = `{"attempts":[[1,{"design":{},"best_cost":180,"best_design":{`
+  + `"dam_a":{"line":{"from":{"x":66,"y":27},"to":{"x":72,"y":27}},"height":58},`
+  + `"dam_b":{"line":{"from":{"x":57,"y":64},"to":{"x":64,"y":64}},"height":41},`
+  + `"tunnel":{"from":{"x":69,"y":26},"to":{"x":60,"y":65}}}}]]}`
+
+test "a save with only a week's win gives the week its record, and the day none" {
+  set_time_limit(120s)
+  tab = open_game("/?valley=1&run=week")
+  tab.store(:local, "two-lakes-weeks", week_save)
+  tab.reload()
+  expect tab.stored_keys(:local) == ["two-lakes-weeks"]
+  expect total(tab) == "$0M" and record(tab) == (2, "Best so far: $180M")
+  expect tab.attribute("Hints", "aria-pressed") == "false" and tab.count(css(".hint")) == 0
+  tab.click(bring_back)
+  expect total(tab) == "$180M" and advice(tab) == "Ready to run"
+  tab.click("Day")
+  expect record(tab) == (0, "")
+}
+
 test "a tab that slept through a week's win shows it on waking, and a dearer win doesn't replace it" {
   set_time_limit(120s)
   tab = open_game("/?run=week")
@@ -250,6 +277,18 @@ test "a week that the surveyor gave up on says so, and has no budget or hints" {
   expect tab.count(css("progress")) == 0 and not tab.overflows_horizontally(css("html"))
   tab.click("Day")
   expect tab.count(css(".hint")) == 2
+}
+
+test "a week that the surveyor gave up on can still be won, for three stars" {
+  set_time_limit(120s)
+  design =
+    design_of((line(133, 86, 143, 82), 40), (line(132, 32, 140, 24), 24), line(137, 83, 136, 27))
+  tab = open_game("/?valley=931&run=week")
+  build(tab, design)
+  finish(tab, :week)
+  expect record(tab) == (3, "Best so far: $246M")
+  expect reading(tab)[1] == "31,920 of 31,920 MWh" and upper(tab) == "4,295,000 m³"
+  expect detail(tab) == "The surveyor gave up on this week, and you've won it. Try another valley."
 }
 
 test "random presses don't break a week that's under way" {
