@@ -1,10 +1,11 @@
 // What the page says as a day or a week goes by.
 import ./rules/day { Day, dawn, midnight }
 import ./rules/design { Part }
-import ./rules/run { Cause, Run, run_days }
+import ./rules/run { Cause, Run }
 import ./rules/span { Span }
 import ./rules/spill { Spill, spill_of }
 import ./rules/valley { Valley }
+import ./rules/weather { Weather }
 import ./rules/works { Scheme, Works }
 import ./words { Advice, praise, problem, tip, weekdays }
 
@@ -31,7 +32,7 @@ pub fn comment(
 
   blackout = run.first_blackout() else return comment_on_lit_run(valley, span, scheme, cost, hours)
   lit = words.duration(run.minutes_lit())
-  cause = run.cause(scheme.plant, span.winds(valley.number), blackout)
+  cause = run.cause(scheme.plant, Weather.usual(valley.number).winds(span), blackout)
   mend = remedy(span, works, scheme, cause)
   if span == :day {
     problem("Lights out {words.when(span, blackout)}, after {lit}", mend)
@@ -56,11 +57,9 @@ fn comment_on_night(town: Str, day: Day, minute: Int, is_lit: Bool) -> Advice {
   }
 }
 
-// As with a Win, there are only stars if the design would last under the usual wind too.
 fn comment_on_lit_run(valley: Valley, span: Span, scheme: Scheme, cost: Int, hours: Int) -> Advice {
   title = "The lights stayed on for all {hours} hours"
-  usual = run_days(scheme.plant, valley.benchmark.peak, span.winds(valley.number))
-  if usual.first_blackout() is some(blackout) {
+  if valley.usual_blackout(span, scheme.plant) is some(blackout) {
     return tip(
       title,
       "It earns no stars, since in the usual wind they'd go out {words.when(span, blackout)}.",

@@ -7,8 +7,8 @@ fn said(number: Int, design: Design, time: Int, winds: Str? = none) -> Text {
   valley = Valley(number)
   works = valley.build(design)
   :ready(built) = works.verdict() else panic("this design should run")
-  nights = winds.map(digits => weather_of(digits).nights) else Span.week.winds(number)
-  run = run_days(built.plant, valley.benchmark.peak, nights)
+  weather = winds.map(digits => weather_of(digits)) else Weather.usual(number)
+  run = run_days(built.plant, valley.benchmark.peak, weather.nights)
   advice = comment(valley, :week, works, built, run, time)
   "{advice.title} / {advice.detail}"
 }

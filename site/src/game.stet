@@ -20,8 +20,6 @@ pub live benchmark = @valley.benchmark_for(@span)
 
 // This is the tab's own, and isn't saved.
 pub var weather = Weather.usual(@wanted)
-pub live usual_weather = Weather.usual(@valley.number)
-pub live winds = @weather.winds(@span)
 
 // This is the part that a drag on open ground draws.
 pub var selected = Part.dam_a
@@ -59,7 +57,7 @@ pub fn set_wind(night: Night, wind: Setting) {
 
 pub fn restore_wind() {
   playback.stop()
-  @weather = @usual_weather
+  @weather = Weather.usual(@valley.number)
 }
 
 fn update_address() {

@@ -25,7 +25,7 @@ pub live has_forecast = @seen.has(game.span)
 pub live end = game.span.minutes()
 
 pub live outcome: Run? = if game.verdict is :ready(scheme) {
-  run_days(scheme.plant, game.valley.benchmark.peak, game.winds)
+  run_days(scheme.plant, game.valley.benchmark.peak, game.weather.winds(game.span))
 } else {
   none
 }

@@ -1,4 +1,4 @@
-import /site/src/rules/day { Plant, Wind, usual_wind }
+import /site/src/rules/day { Plant, Wind, single_day_wind }
 import /site/src/rules/run { Run }
 import /site/src/rules/surface { Height }
 
@@ -28,5 +28,12 @@ pub fn Instant.new(plant: Plant, run: Run, time: Int) -> Instant {
 // A still noon, with both lakes full as they are on the plan.
 pub fn Instant.planned(plant: Plant) -> Instant {
   (upper_level, lower_level) = (plant.upper.brim(), plant.lower.brim())
-  Instant { minute: 12 * 60, wind: usual_wind, upper_level, lower_level, flow: 0, is_lit: true }
+  Instant {
+    minute: 12 * 60,
+    wind: single_day_wind,
+    upper_level,
+    lower_level,
+    flow: 0,
+    is_lit: true,
+  }
 }

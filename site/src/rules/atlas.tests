@@ -7,8 +7,8 @@ import crc { crc32 }
 import ./day { midnight }
 import ./design { Dam, Design, dam_parts, lowest_dam }
 import ./run { run_days }
-import ./span { Span }
 import ./valley { Benchmark, Number, Valley, last_valley }
+import ./weather { Weather }
 
 const atlas: Str = embed "atlas.csv"
 
@@ -36,7 +36,7 @@ test "every valley can be won, and has the ground, houses and targets that it al
 
 fn minutes_dark(valley: Valley, design: Design) -> Int {
   :ready(scheme) = valley.build(design).verdict() else panic("the design can't run")
-  week = run_days(scheme.plant, valley.benchmark.peak, Span.week.winds(valley.number))
+  week = run_days(scheme.plant, valley.benchmark.peak, Weather.usual(valley.number).nights)
   126 * 60 - week.minutes_lit()
 }
 

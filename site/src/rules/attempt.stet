@@ -24,7 +24,7 @@ pub fn Win.of(valley: Valley, span: Span, weather: Weather, design: Design) -> W
   claim if span == :week {
     (result is not none)
       == (valley.build(design).verdict() is :ready(scheme)
-        and run_days(scheme.plant, peak, Span.week.winds(valley.number)).days
+        and run_days(scheme.plant, peak, Weather.usual(valley.number).nights).days
             .count(day => day.lights_out == 24 * 60)
           == 7
         and run_days(scheme.plant, peak, weather.nights).days
@@ -42,10 +42,7 @@ pub fn Win.of(valley: Valley, span: Span, weather: Weather, design: Design) -> W
   works = valley.build(design)
   :ready(scheme) = works.verdict() else return none
   if not run_days(scheme.plant, valley.benchmark.peak, weather.winds(span)).is_won() { return none }
-  if not run_days(scheme.plant, valley.benchmark.peak, span.winds(valley.number)).is_won() {
-    return none
-  }
-
+  if valley.usual_blackout(span, scheme.plant) is not none { return none }
   Win { number: valley.number, span, design, cost: works.cost() }
 }
 

@@ -13,7 +13,8 @@ const demand_percents = [45, 70, 75, 60, 55, 55, 60, 55, 50, 55, 65, 85, 100, 10
 // A night's spare wind, as a multiple of the town's peak.
 pub type Wind = Int where it >= 0
 
-pub const usual_wind: Wind = 3
+// A day that's run by itself always has this. A week's winds are in weather.stet.
+pub const single_day_wind: Wind = 3
 
 // A unit of water weighs a tonne, and gives up this much for each decimeter that it falls.
 const joules_per_drop = 980
@@ -112,7 +113,7 @@ spec fn Plant.falls_short(self, water: Water, megawatts: Int) -> Bool {
 
 // The day begins with the lower lake full and the upper one drained to the tunnel's mouth, apart
 // from any water that the day before left uphill.
-pub fn Plant.run(self, peak: Megawatts, wind: Wind = usual_wind, left: Units = 0) -> Day {
+pub fn Plant.run(self, peak: Megawatts, wind: Wind = single_day_wind, left: Units = 0) -> Day {
   require left <= @usable_water()
   claim result.wind == wind
   claim result.water.size == midnight + 1 and dawn <= result.lights_out <= midnight

@@ -51,5 +51,5 @@ test "the town gets under half of the wind, if 40% is lost each way" (
 ) {
   plant = Plant { upper: tank(floor, area, depth), lower: tank(0, area, depth), efficiency: 600 }
   day = plant.run(peak)
-  expect megawatt_hours_until(peak, day.lights_out) <= Int(peak) * usual_wind * 6 / 2
+  expect megawatt_hours_until(peak, day.lights_out) <= Int(peak) * single_day_wind * 6 / 2
 }

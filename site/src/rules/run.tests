@@ -1,26 +1,12 @@
 import ./design { Design }
 import ./designs { day_winner }
 import ./samples { at, tank }
-import ./span { Span }
 import ./valley { Valley }
+import ./weather { Weather }
 
 fn week_of(valley: Valley, design: Design) -> Run {
   :ready(built) = valley.build(design).verdict() else panic("this design should run")
-  run_days(built.plant, valley.benchmark.peak, Span.week.winds(valley.number))
-}
-
-test "the valleys take three weeks of wind in turn, and all have the same day" {
-  (number, winds) = each(
-    (1, "5414224"),
-    (2, "6222433"),
-    (3, "3460433"),
-    (4, "5414224"),
-    (998, "6222433"),
-    (999, "3460433"),
-  )
-
-  expect Span.week.winds(number).map(wind => "{wind}").join("") == winds
-  expect Span.day.winds(number) == [3]
+  run_days(built.plant, valley.benchmark.peak, Weather.usual(valley.number).nights)
 }
 
 test "a scheme that wins the day goes dark three times in the week" {
@@ -98,7 +84,7 @@ test "a first night whose wind has been taken away is always what's blamed" (
     List.filled_by(7, night => if night == 0 { 0 } else { Int(later[night - 1]) % 7 })
   run = run_days(plant, 100, winds)
   expect run.first_blackout() == dawn
-  expect run.cause(plant, Span.week.winds(each(1, 2, 3)), dawn) == :too_little_wind
+  expect run.cause(plant, Weather.usual(each(1, 2, 3)).nights, dawn) == :too_little_wind
 }
 
 // The rules as one loop over the week's minutes, for two tanks. It gives the water that's uphill

@@ -3,11 +3,13 @@ import random
 import ./day { Megawatts, Plant }
 import ./design { Design, Part }
 import ./grid { Spot }
+import ./run { run_days }
 import ./settlement { Settlement, pick_names, settle, town_site, valley_name }
 import ./span { Span }
 import ./survey { Site, find_sites, propose }
 import ./terrain { Terrain }
 import ./wall { Millions }
+import ./weather { Weather }
 import ./weeks { surveyed_week }
 import ./works { Works }
 
@@ -111,6 +113,12 @@ pub fn Valley.benchmark_for(self, span: Span) -> Benchmark? {
 
 // The budget is a quarter more than the surveyor's price.
 pub fn Benchmark.budget(self) -> Millions { (@cost * 5).ceil_div(4) }
+
+// When the lights would first go out in the usual wind. Only a design that has no such blackout
+// earns stars, whatever wind it was watched in.
+pub fn Valley.usual_blackout(self, span: Span, plant: Plant) -> Int? {
+  run_days(plant, @benchmark.peak, Weather.usual(@number).winds(span)).first_blackout()
+}
 
 // What a design earns at this price, if the lights never go out.
 pub fn Valley.stars_for(self, span: Span, cost: Millions) -> Int {

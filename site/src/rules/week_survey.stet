@@ -2,8 +2,6 @@
 // its answers from weeks.csv.
 import ./day { megawatt_hours_until, midnight }
 import ./design { Dam, DamHeight, Design, Line, dam_parts }
-import ./run { run_days }
-import ./span { Span }
 import ./surface { layer_volume }
 import ./survey { find_sites }
 import ./valley { Valley }
@@ -63,7 +61,7 @@ fn cheapest_first(valley: Valley) -> List<Design> {
 // It's none if the design can't run at all.
 fn wins(valley: Valley, design: Design) -> Bool? {
   :ready(scheme) = valley.build(design).verdict() else return none
-  run_days(scheme.plant, valley.benchmark.peak, Span.week.winds(valley.number)).is_won()
+  valley.usual_blackout(:week, scheme.plant) is none
 }
 
 // The design with a meter off one dam, for each dam that's allowed to be any lower.

@@ -93,7 +93,7 @@ view Reading() {
 
 view Chart() {
   <svg viewBox="0 0 {playback.end} {@chart_height}" preserveAspectRatio="none" aria-hidden="true">
-    for index, wind in game.winds key index {
+    for index, wind in game.weather.winds(game.span) key index {
       (x, height) = (index * midnight, wind * peak_height)
       <rect class="night" x={x} width={dawn - 4} height={@chart_height}/>
       if game.span == :week {

@@ -1,14 +1,16 @@
 // The days' names under the week's chart, where each night's wind is set.
 import icons { Icon }
 import /site/src/game
-import /site/src/rules/weather { Night, strongest_wind }
+import /site/src/rules/weather { Night, Weather, strongest_wind }
 import /site/src/words
 
 pub view Winds() {
+  live usual = Weather.usual(game.valley.number)
+
   // The button goes when it's pressed, and leaves the focus here.
   <div class="winds" role="group" aria-label="Each night's wind" tabindex="-1">
-    for night in 0..words.weekdays.size { <NightsWind night={night}/> }
-    if game.weather != game.usual_weather {
+    for night in 0..words.weekdays.size { <NightsWind night={night} usual={@usual.nights[night]}/> }
+    if game.weather != @usual {
       <button class="small" on.click={game.restore_wind()}>
         <Icon name={icons.rotate_ccw}/>"Usual wind"
       </button>
@@ -16,9 +18,9 @@ pub view Winds() {
   </div>
 }
 
-view NightsWind(night: Night) {
+view NightsWind(night: Night, usual: Int) {
   weekday = words.weekdays[night]
-  (wind, usual) = (game.weather.nights[night], game.usual_weather.nights[night])
+  wind = game.weather.nights[night]
 
   <label class.changed={wind != usual}>
     <span>
