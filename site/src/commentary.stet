@@ -36,7 +36,7 @@ pub fn comment(
   mend = remedy(span, works, scheme, cause)
   if span == :day {
     problem("Lights out {words.when(span, blackout)}, after {lit}", mend)
-  } else if time == run.end() {
+  } else if time == span.end() {
     problem("Lit {lit} of {hours} h, first out {words.time_in(span, blackout)}", mend)
   } else {
     problem(

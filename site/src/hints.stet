@@ -18,7 +18,7 @@ var hinted_valley: Int? = if Span.all.all(span => progress.best_cost(1, span) is
 pub live are_on = @hinted_valley == game.valley.number and game.benchmark is not none
 
 // A hint goes once there's a dam near it.
-pub live lines: List<Line> = if @are_on and playback.minute is none {
+pub live lines: List<Line> = if @are_on and playback.time is none {
   dam_parts.filter_map(part => game.benchmark?.design.line(part)).filter(line => not is_taken(line))
 } else {
   []

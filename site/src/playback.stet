@@ -15,14 +15,12 @@ table minutes_per_second(span: Span) -> F64 {
 }
 
 // The time that's showing. It's none while the player is designing.
-pub var minute: Int? = none
+pub var time: Int? = none
 pub var is_playing = false
 
 // Once a day or a week has been seen to its end, its timeline forecasts the effect of each change.
 var seen = Set<Span>()
 pub live has_forecast = @seen.has(game.span)
-
-pub live end = game.span.minutes()
 
 pub live outcome: Run? = if game.verdict is :ready(scheme) {
   run_days(scheme.plant, game.valley.benchmark.peak, game.weather.winds(game.span))
@@ -30,7 +28,7 @@ pub live outcome: Run? = if game.verdict is :ready(scheme) {
   none
 }
 
-pub live instant: Instant? = match (game.verdict, @outcome, @minute) {
+pub live instant: Instant? = match (game.verdict, @outcome, @time) {
   (:ready(scheme), some(run), some(time)) => Instant(scheme.plant, run, time)
   else => none
 }
@@ -42,27 +40,27 @@ pub fn level_behind(part: Part) -> Height? {
 }
 
 pub fn toggle() {
-  if @minute is none or @minute == @end { seek(0) }
-  @is_playing = @minute is not none and not @is_playing
+  if @time is none or @time == game.span.end() { seek(0) }
+  @is_playing = @time is not none and not @is_playing
 }
 
-pub fn seek(time: Int) {
+pub fn seek(to: Int) {
   if @outcome is none or game.drag is not none { return }
   game.finish_tuning()
   @is_playing = false
-  show(time)
+  show(to)
 }
 
 pub fn stop() {
-  @minute = none
+  @time = none
   @is_playing = false
 }
 
 pub fn forget() { @seen.clear() }
 
-fn show(time: Int) {
-  @minute = time
-  if time < @end { return }
+fn show(now: Int) {
+  @time = now
+  if now < game.span.end() { return }
   @is_playing = false
   @seen.add(game.span)
   if Win.of(game.valley, game.span, game.weather, game.draft) is some(win) {
@@ -73,7 +71,7 @@ fn show(time: Int) {
 task play {
   run while @is_playing
 
-  var clock = F64(@minute else 0)
+  var clock = F64(@time else 0)
   var last_frame = await Window.next_frame()
   loop {
     now = await Window.next_frame()
@@ -81,6 +79,6 @@ task play {
     // A hidden tab gets no frames, so a long gap counts as a short one.
     clock += min(now - last_frame, 500.0) / 1000.0 * minutes_per_second(game.span)
     last_frame = now
-    show(clock.to_int_clamped(0, @end))
+    show(clock.to_int_clamped(0, game.span.end()))
   }
 }

@@ -136,8 +136,8 @@ test "the side view shows the water move, and its ledger always has the same tot
   expect tab.texts(css(".tag.lake")) == ["Dam A · 544 m", "Dam B · 431 m"]
   expect tab.color_at(css("#side"), 115.0, 50.0).b < 100
 
-  for minute in [90, 1200, 360] {
-    set_clock(tab, :day, minute)
+  for time in [90, 1200, 360] {
+    set_clock(tab, :day, time)
     [high, low, both] = ledger(tab) else panic("the ledger should have three amounts")
     expect high > 0 and high + low == all and both == all
   }

@@ -12,7 +12,7 @@ const chart = css(".chart")
 // How far along the chart a time is drawn, in pixels.
 fn across(tab: BrowserTab, span: Span, time: Int) -> F64 {
   drawing = tab.bounding_box(css(".chart svg"))
-  drawing.x - tab.bounding_box(chart).x + drawing.width * F64(time) / F64(span.minutes())
+  drawing.x - tab.bounding_box(chart).x + drawing.width * F64(time) / F64(span.end())
 }
 
 fn clock(tab: BrowserTab, span: Span) -> Int {
@@ -72,7 +72,7 @@ test "the clock follows a mouse or a finger to within a pixel, from one end of t
   tab.resize(width, height)
   for span in Span.all {
     tab.click(span.label)
-    end = across(tab, span, span.minutes()).floor()
+    end = across(tab, span, span.end()).floor()
 
     // The first is where the slider already is, and some others are just beside the one before.
     for x in [0.0, 3.0, 40.0, 36.0, (end / 2.0).round(), end - 6.0, end - 1.0] {

@@ -1,7 +1,6 @@
 // The page's figures and advice, as text.
-import ./rules/day { midnight }
 import ./rules/grid { Spot }
-import ./rules/span { Span }
+import ./rules/span { Span, day_and_minute }
 import ./rules/spill { Spill }
 import ./rules/surface { Height, meter }
 import ./rules/valley { Valley }
@@ -34,21 +33,15 @@ expect [clock(365), clock(1440), duration(365)] == ["06:05", "24:00", "6 h 5 min
 
 pub const weekdays = ["Monday", "Tuesday", "Wednesday", "Thursday", "Friday", "Saturday", "Sunday"]
 
-// Only the last day has a 24:00.
-fn weekday_and_clock(time: Int) -> (Text, Text) {
-  index = min(time / midnight, weekdays.size - 1)
-  (weekdays[index], clock(time - index * midnight))
-}
-
-// What the clock shows, this many minutes into a day or a week.
+// What the clock shows at a time in a day or a week.
 pub fn time_in(span: Span, time: Int) -> Text {
-  (weekday, hour) = weekday_and_clock(time)
-  if span == :day { clock(time) } else { "{weekday} {hour}" }
+  (index, minute) = day_and_minute(time, span.days)
+  if span == :day { clock(minute) } else { "{weekdays[index]} {clock(minute)}" }
 }
 
 pub fn when(span: Span, time: Int) -> Text {
-  (weekday, hour) = weekday_and_clock(time)
-  if span == :day { "at {clock(time)}" } else { "on {weekday} at {hour}" }
+  (index, minute) = day_and_minute(time, span.days)
+  if span == :day { "at {clock(minute)}" } else { "on {weekdays[index]} at {clock(minute)}" }
 }
 
 expect [time_in(:day, 1440), time_in(:week, 1440), time_in(:week, 10_080), when(:week, 1439)]

@@ -2,7 +2,7 @@ import /site/src/rules/day { Plant, Wind, single_day_wind }
 import /site/src/rules/run { Run }
 import /site/src/rules/surface { Height }
 
-// What a picture needs to know about one minute of a day.
+// What a picture needs to know about one instant of a run. Its `minute` is the time of day.
 pub data Instant {
   minute: Int,
   wind: Wind,

@@ -34,8 +34,8 @@ pub fn paint_plan(pen: Pen, terrain: Terrain, design: Design, works: Works, sele
   }
 }
 
-// The design at work.
-pub fn paint_day(
+// The design at work, at one instant of a day or a week.
+pub fn paint_run(
   pen: Pen,
   valley: Valley,
   design: Design,

@@ -3,7 +3,7 @@
 import ./reservoir { Reservoir, Units }
 import ./surface { meter }
 
-// Times are minutes since midnight.
+// Minutes are counted from the midnight that begins the day.
 pub const dawn = 6 * 60
 pub const midnight = 24 * 60
 
@@ -32,8 +32,8 @@ pub data Plant { upper: Reservoir, lower: Reservoir, efficiency: Efficiency }
 
 pub data Water { upper: Units, lower: Units }
 
-// `water[t]` is where the water is at time t. The lights are on until `lights_out`, which is
-// midnight if they never fail.
+// `water[minute]` is where the water is as that minute begins. The lights are on until
+// `lights_out`, which is midnight if they never fail.
 pub data Day { wind: Wind, water: List<Water>, lights_out: Int }
 
 pub fn Day.is_won(self) -> Bool { @lights_out == midnight }
@@ -50,7 +50,7 @@ pub fn demand(peak: Megawatts, minute: Int) -> Megawatts {
 
 pub fn megawatt_hours_until(peak: Megawatts, until: Int) -> Int {
   var total = 0
-  for minute in 0..until { total += demand(peak, minute % midnight) }
+  for time in 0..until { total += demand(peak, time % midnight) }
 
   total / 60
 }

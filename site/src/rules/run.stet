@@ -1,5 +1,6 @@
-// Days that follow one another. A time here is in minutes since the first of them began.
+// Days that follow one another.
 import ./day { Day, Megawatts, Plant, Water, Wind, dawn, demand, least_drop, midnight }
+import ./span { day_and_minute }
 
 pub data Run { days: List<Day> }
 
@@ -43,13 +44,7 @@ spec fn is_lit_by_wind(plant: Plant, peak: Megawatts, wind: Wind, day: Day) -> B
   }
 }
 
-pub fn Run.end(self) -> Int { @days.size * midnight }
-
-// The day that a time falls in, and the time of that day. Only the last day has a 24:00.
-pub fn Run.locate(self, time: Int) -> (Int, Int) {
-  index = min(time / midnight, @days.size - 1)
-  (index, time - index * midnight)
-}
+pub fn Run.locate(self, time: Int) -> (Int, Int) { day_and_minute(time, @days.size) }
 
 pub fn Run.water(self, time: Int) -> Water {
   (index, minute) = @locate(time)

@@ -1,6 +1,7 @@
 import ./design { Design }
 import ./designs { day_winner }
 import ./samples { at, tank }
+import ./span { Span }
 import ./valley { Valley }
 import ./weather { Weather }
 
@@ -16,14 +17,14 @@ test "a scheme that wins the day goes dark three times in the week" {
   for time in at(2, 17, 43)..=at(3, 0) { expect run.water(time).upper == 6002 }
 
   var changes = List<Int>()
-  for time in 1..=run.end() {
+  for time in 1..=Span.week.end() {
     expect run.water(time).upper + run.water(time).lower == 6_149_500
     if run.is_lit(time) != run.is_lit(time - 1) { changes.push(time) }
   }
 
   expect changes == [at(2, 17, 43), at(3, 6), at(4, 23, 17), at(5, 6), at(5, 19, 56), at(6, 6)]
   expect not run.is_won() and run.first_blackout() == at(2, 17, 43)
-  expect run.minutes_lit() == 114 * 60 + 56 and run.megawatt_hours(170, run.end()) == 12_882
+  expect run.minutes_lit() == 114 * 60 + 56 and run.megawatt_hours(170, Span.week.end()) == 12_882
 }
 
 // These lakes are so shallow that the drop is always within 0.1 m of 400 m. For a peak of 100 MW, a
@@ -132,7 +133,7 @@ test "a week agrees with one plain loop over its minutes" (
   winds: List<Wind> = nights.map(night => Int(night) % 7)
   run = run_days(plant, peak, winds)
   (amounts, dark) = plain_week(upper, lower, peak, winds)
-  expect List.filled_by(run.end(), time => run.water(time + 1).upper) == amounts
+  expect List.filled_by(Span.week.end(), time => run.water(time + 1).upper) == amounts
   expect run.first_blackout() == dark.first() and run.is_won() == dark.is_empty()
   expect run.minutes_lit() == 126 * 60 - dark.size
 }

@@ -5,9 +5,9 @@ import /site/src/game
 import /site/src/playback
 import /site/src/words
 
-live advice = match (game.verdict, playback.outcome, playback.minute) {
-  (:ready(scheme), some(run), some(minute)) =>
-    comment(game.valley, game.span, game.works, scheme, run, minute)
+live advice = match (game.verdict, playback.outcome, playback.time) {
+  (:ready(scheme), some(run), some(time)) =>
+    comment(game.valley, game.span, game.works, scheme, run, time)
   (:holds_nothing(part), _, _) if game.drag?.part == part =>
     words.tip("Keep going", "Cross the stream, and climb the hillside beyond it.")
   (:tunnel_misses(_), _, _) if game.drag?.part == :tunnel =>
@@ -25,7 +25,7 @@ pub view Coach() {
       }
     </span>
     <p role="status"><strong>{@advice.title}</strong><span>{@advice.detail}</span></p>
-    if playback.minute is not none {
+    if playback.time is not none {
       <button class="small" on.click={playback.stop()}>"Edit design"</button>
     }
   </div>

@@ -5,19 +5,19 @@ import /site/src/hints
 import /site/src/paint/buildings { paint_hint }
 import /site/src/paint/land { paint_land }
 import /site/src/paint/pen { map_pen }
-import /site/src/paint/scene { paint_day, paint_plan }
+import /site/src/paint/scene { paint_run, paint_plan }
 import /site/src/playback
 import /site/src/steering
 import ./labels { Labels }
 
 pub view ValleyMap() {
   task repaint {
-    restart on game.valley.number, game.draft, game.selected, playback.minute, hints.lines
+    restart on game.valley.number, game.draft, game.selected, playback.time, hints.lines
 
     await next_draw()
     pen = map_pen(document.element("canvas#works")) else return
     if game.verdict is :ready(scheme) and playback.instant is some(now) {
-      paint_day(pen, game.valley, game.draft, game.works, scheme, now)
+      paint_run(pen, game.valley, game.draft, game.works, scheme, now)
     } else {
       paint_plan(pen, game.valley.terrain, game.draft, game.works, game.selected)
       for line in hints.lines { paint_hint(pen, line) }

@@ -17,7 +17,7 @@ fn example_lake(floor: Int) -> Reservoir {
 
 pub view SideView() {
   task repaint {
-    restart on game.valley.number, game.draft, playback.minute
+    restart on game.valley.number, game.draft, playback.time
 
     await next_draw()
     pen = fresh_pen(document.element("canvas#side"), cutaway.width) else return
@@ -34,8 +34,8 @@ pub view SideView() {
       aria-label="Two lakes and a tunnel, from the side"
     ></canvas>
     <figcaption>
-      if playback.outcome is some(run) and playback.minute is some(minute) {
-        water = run.water(minute)
+      if playback.outcome is some(run) and playback.time is some(time) {
+        water = run.water(time)
         <Amount label="Upper" units={water.upper}/>
         <Amount label="+ Lower" units={water.lower}/>
         <Amount label="= In reach" units={water.upper + water.lower}/>

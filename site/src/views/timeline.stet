@@ -14,7 +14,7 @@ const peak_height = 100
 live chart_height = if game.span == :day { peak_height } else { peak_height * strongest_wind }
 
 // How much of the run has been revealed.
-live known_until = playback.minute else (if playback.has_forecast { playback.end } else { 0 })
+live known_until = playback.time else (if playback.has_forecast { game.span.end() } else { 0 })
 
 pub view Timeline() {
   <section class="timeline" class.week={game.span == :week}>
@@ -24,7 +24,7 @@ pub view Timeline() {
           <Icon name={icons.pause}/>"Pause"
         } else {
           <Icon name={icons.play}/>
-          if (playback.minute else playback.end) < playback.end {
+          if (playback.time else game.span.end()) < game.span.end() {
             "Resume"
           } else {
             "Run the {game.span.name}"
@@ -46,11 +46,11 @@ pub view Timeline() {
       <input
         type="range"
         aria-label="Time of {game.span.name}"
-        aria-valuetext={words.time_in(game.span, playback.minute else 0)}
+        aria-valuetext={words.time_in(game.span, playback.time else 0)}
         min="0"
-        max={playback.end}
+        max={game.span.end()}
         disabled={playback.outcome is none}
-        value={playback.minute else 0}
+        value={playback.time else 0}
         on.input={playback.seek(value)}
         on.pointerdown={show_start(event)}
       />
@@ -66,18 +66,18 @@ pub view Timeline() {
 
 // The slider rests at 0 until there's a time to show, so a press on the very start sends no input.
 fn show_start(event: PointerEvent) {
-  if event.button == 0 and playback.minute is none { playback.seek(0) }
+  if event.button == 0 and playback.time is none { playback.seek(0) }
 }
 
 view Reading() {
   peak = game.valley.benchmark.peak
-  needed = megawatt_hours_until(peak, playback.end).with_commas()
+  needed = megawatt_hours_until(peak, game.span.end()).with_commas()
 
   <p class="reading">
-    if playback.outcome is some(run) and (playback.has_forecast or playback.minute is not none) {
+    if playback.outcome is some(run) and (playback.has_forecast or playback.time is not none) {
       <strong>
-        if playback.minute is some(minute) {
-          {words.time_in(game.span, minute)}
+        if playback.time is some(time) {
+          {words.time_in(game.span, time)}
         } else if run.first_blackout() is some(blackout) {
           "Forecast: out {words.when(game.span, blackout)}"
         } else {
@@ -92,7 +92,11 @@ view Reading() {
 }
 
 view Chart() {
-  <svg viewBox="0 0 {playback.end} {@chart_height}" preserveAspectRatio="none" aria-hidden="true">
+  <svg
+    viewBox="0 0 {game.span.end()} {@chart_height}"
+    preserveAspectRatio="none"
+    aria-hidden="true"
+  >
     for index, wind in game.weather.winds(game.span) key index {
       (x, height) = (index * midnight, wind * peak_height)
       <rect class="night" x={x} width={dawn - 4} height={@chart_height}/>
@@ -100,7 +104,7 @@ view Chart() {
         <rect class="wind" x={x} y={@chart_height - height} width={dawn - 4} height={height}/>
       }
     }
-    <g class="wanted"><Bars from={0} until={playback.end}/></g>
+    <g class="wanted"><Bars from={0} until={game.span.end()}/></g>
     if playback.outcome is some(run) {
       for index, day in run.days key index {
         (start, lights_out) = (index * midnight, index * midnight + day.lights_out)
@@ -118,8 +122,8 @@ view Chart() {
       }
       <polyline class="stored" points={stored_points(run, @known_until, @chart_height)}/>
     }
-    if playback.minute is some(minute) {
-      <line class="now" x1={minute} x2={minute} y2={@chart_height}/>
+    if playback.time is some(time) {
+      <line class="now" x1={time} x2={time} y2={@chart_height}/>
     }
   </svg>
 }
