@@ -22,6 +22,9 @@ pub var is_playing = false
 var seen = Set<Span>()
 pub live has_forecast = @seen.has(game.span)
 
+// How much of the run has been revealed.
+pub live known_until = @time else (if @has_forecast { game.span.end() } else { 0 })
+
 pub live outcome: Run? = if game.verdict is :ready(scheme) {
   run_days(scheme.plant, game.valley.benchmark.peak, game.weather.winds(game.span))
 } else {
