@@ -1,8 +1,10 @@
 // Where the map's tags are on the screen.
 import test_tabs { BoundingBox, BrowserTab, css }
-import ./player { draw, draw_lines, map, open_game, phone }
+import ./layout/room { Area, map_width }
+import ./layout/sizes { key_area, ring_area, scale_area }
+import ./player { desktop, draw, draw_lines, map, open_game, phone }
 import ./rules/design { Design, Line, dam_parts }
-import ./rules/designs { dams_at_edges, untuned_design }
+import ./rules/designs { dams_at_edges, high_dam, untuned_design }
 import ./rules/grid { Spot, columns }
 import ./rules/samples { line }
 import ./rules/spill { spill_of }
@@ -104,5 +106,27 @@ test "so are the tags of dams and outlets at the map's edges, beside its key and
   for dam in awkward + dams_at_edges.map(((path, _)) => path) {
     expect_clear_tags(tab, valley, draw_dam(tab, valley, dam))
     tab.click("Clear")
+  }
+}
+
+fn is_within(tab: BrowserTab, target: Str, area: Area) -> Bool {
+  (frame, box) = (tab.bounding_box(map), tab.bounding_box(target))
+  tick = frame.width / F64(map_width)
+  (left, top) = ((box.x - frame.x) / tick, (box.y - frame.y) / tick)
+  F64(area.left) <= left
+    and F64(area.top) <= top
+    and left + box.width / tick <= F64(area.left + area.width)
+    and top + box.height / tick <= F64(area.top + area.height)
+}
+
+test "the style sheet keeps the key, the scale and a ring within the room that tags leave them" {
+  set_time_limit(120s)
+  tab = open_game()
+  draw(tab, high_dam)
+  for ((width, height), em) in [((320, 568), 43), (phone, 35), (desktop, 20)] {
+    tab.resize(width, height)
+    expect is_within(tab, css(".key"), key_area(em))
+    expect is_within(tab, css(".scale"), scale_area(em))
+    expect is_within(tab, css(".pin .ring"), ring_area(Spot { x: 68, y: 26 }, em))
   }
 }

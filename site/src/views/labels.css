@@ -1,4 +1,4 @@
-/* tags.stet keeps the tags clear of the names, the rings, the key and the scale, by these sizes. */
+/* If a name, a ring, the key or the scale changes size here, change layout/sizes.stet to match. */
 .labels {
   position: absolute;
   inset: 0;

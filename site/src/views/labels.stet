@@ -2,13 +2,15 @@
 import browser
 import /site/src/game
 import /site/src/hints
+import /site/src/layout/emphasis { emphasis_of }
+import /site/src/layout/room { map_height, map_width }
+import /site/src/layout/sizes { name_spot }
+import /site/src/layout/tags { Tag, place_tags }
 import /site/src/playback
 import /site/src/rules/design { Part, dam_parts }
 import /site/src/rules/grid { Spot, columns, rows }
-import /site/src/rules/room { map_height, map_width }
 import /site/src/rules/spill { spill_of }
 import /site/src/steering
-import /site/src/tags { Tag, name_spot, place_tags }
 import /site/src/words
 
 // The size of the labels' type in ticks. It's larger on a small map, and none until it's measured.
@@ -55,11 +57,10 @@ pub view Labels() {
   </div>
 }
 
-// An outlet that's away from its dam is easy to overlook.
 view Pulse(part: Part) {
   lake = game.works.lake(part) else return
 
-  if spill_of(game.works, part) is some(:saddle(_) | :off_map(_)) {
+  if emphasis_of(spill_of(game.works, part)) != :ring_only {
     <div class="cropped">
       <Pin spot={Spot.of_cell(lake.outlet())}><span class="pulse"></span></Pin>
     </div>

@@ -1,5 +1,5 @@
 // Finds room on the map for a tag. Lengths are in ticks, from the map's top left corner.
-import ./grid { Spot, columns, rows }
+import /site/src/rules/grid { Spot, columns, rows }
 
 pub const ticks_per_cell = 10
 pub const map_width = columns * ticks_per_cell

@@ -1,9 +1,9 @@
-import ./rules/design { Dam }
-import ./rules/gorge { dam_at, gorge_terrain }
-import ./rules/grid { cell_count }
-import ./rules/samples { line }
-import ./rules/span { Span }
-import ./rules/valley { Valley, last_valley }
+import /site/src/rules/design { Dam }
+import /site/src/rules/gorge { dam_at, gorge_terrain }
+import /site/src/rules/grid { cell_count }
+import /site/src/rules/samples { line }
+import /site/src/rules/span { Span }
+import /site/src/rules/valley { Valley, last_valley }
 
 // The size of the type in a window that's 320, 390 and 1440 pixels wide.
 const ems = [43, 35, 20]

@@ -1,10 +1,12 @@
 // Which tags the map has, and where each goes. `em` is the size of the map's type, in ticks.
-import ./rules/design { Design, Line, Part, dam_parts }
-import ./rules/grid { Spot }
-import ./rules/room { Area, find_room, map_height, map_width, ticks_per_cell }
-import ./rules/settlement { Settlement }
-import ./rules/spill { spill_of }
-import ./rules/works { Works }
+import /site/src/rules/design { Design, Line, Part, dam_parts }
+import /site/src/rules/grid { Spot }
+import /site/src/rules/settlement { Settlement }
+import /site/src/rules/spill { spill_of }
+import /site/src/rules/works { Works }
+import ./emphasis { emphasis_of }
+import ./room { Area, find_room, ticks_per_cell }
+import ./sizes { Ems, key_area, name_area, ring_area, scale_area, tag_height, ticks }
 
 pub type Subject = hint | lake(Part) | outlet
 
@@ -14,13 +16,15 @@ pub data Tag { subject: Subject, area: Area }
 const house_reach = 8
 
 // A tag has a fixed width, which fits its longest words.
-table width_of(subject: Subject, em: Int) -> Int {
-  :hint    | _ => em * 17 / 2
-  :lake(_) | _ => em * 17 / 2
-  :outlet  | _ => em * 13 / 2
+table width_of(subject: Subject) -> Ems {
+  :hint or :lake(_) => 8.5
+  :outlet           => 6.5
 }
 
 // A tag goes further off if it has no clear place close by, and is left out if it has none there.
+const close_gap: Ems = 1.0
+const far_gap: Ems = 2.5
+
 pub fn place_tags(
   places: [Settlement],
   design: Design,
@@ -38,22 +42,22 @@ pub fn place_tags(
   }
 
   houses = works.houses.map(house => Area.around(house, house_reach))
-  rings = works.lakes.map(lake => Area.around(Spot.of_cell(lake.outlet()), em * 3 / 4))
+  rings = works.lakes.map(lake => ring_area(Spot.of_cell(lake.outlet()), em))
   lines = hints + dam_parts.filter_map(part => design.line(part))
   ends = lines.flat_map(ends_of).map(spot => Area.around(spot, ticks_per_cell))
-  var taken = houses + rings + ends + key_and_scale(em)
+  var taken = houses + rings + ends + [key_area(em), scale_area(em)]
 
   // Covering these is allowed, since a long wall or a name could otherwise leave a tag no room.
   busy = lines.flat_map(line => line.spots()).map(spot => Area.around(spot, ticks_per_cell))
-    + places.map(place => name_of(place, em))
+    + places.map(place => name_area(place, em))
 
   var tags = List<Tag>()
   for (subject, spots) in subjects(design, works, hints) {
     invariant every tag in tags { taken.has(tag.area) }
 
-    (width, height) = (width_of(subject, em), (3 * em).ceil_div(2))
-    area = find_room(spots, width, height, em, taken, busy)
-      else find_room(spots, width, height, em * 5 / 2, taken, busy)
+    (width, height) = (ticks(width_of(subject), em), tag_height(em))
+    area = find_room(spots, width, height, ticks(close_gap, em), taken, busy)
+      else find_room(spots, width, height, ticks(far_gap, em), taken, busy)
       else continue
     taken.push(area)
     tags.push(Tag { subject, area })
@@ -70,8 +74,8 @@ fn subjects(design: Design, works: Works, hints: [Line]) -> List<(Subject, List<
     line = design.line(part) else continue
     found.push((:lake(part), ends_of(line)))
 
-    // An outlet that's far from its dam is easy to overlook. Two dams may share one.
-    if spill_of(works, part) is some(:saddle(meters) | :off_map(meters)) and meters >= 500 {
+    // Two dams may share an outlet.
+    if emphasis_of(spill_of(works, part)) == :pulse_and_tag {
       outlet: (Subject, List<Spot>) = (:outlet, [Spot.of_cell(lake.outlet())])
       if not found.has(outlet) { found.push(outlet) }
     }
@@ -82,28 +86,3 @@ fn subjects(design: Design, works: Works, hints: [Line]) -> List<(Subject, List<
 
 // The east end comes first.
 fn ends_of(line: Line) -> List<Spot> { [line.from, line.to].sorted_by(spot => -spot.x) }
-
-// These two follow views/labels.css.
-fn key_and_scale(em: Int) -> List<Area> {
-  (key_height, scale_width) = (em * 12 / 5, 20 * ticks_per_cell + em)
-  [
-    Area { left: 0, top: map_height - key_height, width: 18 * em, height: key_height },
-    Area {
-      left: map_width - scale_width,
-      top: map_height - 3 * em,
-      width: scale_width,
-      height: 3 * em,
-    },
-  ]
-}
-
-fn name_of(place: Settlement, em: Int) -> Area {
-  anchor = Area.around(name_spot(place), 0)
-  width = em + place.name.size * em / 2
-  Area { left: anchor.left - width / 2, top: anchor.top + em / 2, width, height: em * 3 / 2 }
-}
-
-// A place's name hangs just south of this.
-pub fn name_spot(place: Settlement) -> Spot {
-  Spot { x: place.center.x, y: place.houses.map(house => house.y).max() else place.center.y }
-}
