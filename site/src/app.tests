@@ -1,4 +1,4 @@
-import test_tabs { css, role, wait }
+import test_tabs { css, role }
 import ./player {
   advice, build, card, color, draw, draw_lines, finish, in_high_lake, in_low_lake, map, open_game,
   phone, pixel, point, pull, set_clock, shows_water, total,

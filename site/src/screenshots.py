@@ -1,5 +1,5 @@
 #!/usr/bin/env python3
-"""Answers the Screenshots port of site/src/rings_seen.tests, since a page test can take a picture of
+"""Answers the Screenshots port of site/src/ring_pixels.tests, since a page test can take a picture of
 the window but can't read it. `stet doc TESTS.port` gives the protocol."""
 import json
 import struct

@@ -6,11 +6,10 @@ import /site/src/rules/terrain { Terrain }
 import /site/src/rules/valley { Valley }
 import /site/src/rules/works { Scheme, Works }
 import ./buildings {
-  ink, lamplight, paint_flow, paint_handles, paint_house, paint_lost_house, paint_tunnel,
-  paint_wall,
+  lamplight, paint_flow, paint_handles, paint_house, paint_lost_house, paint_tunnel, paint_wall,
 }
 import ./instant { Instant }
-import ./pen { Pen, fill_disc, stroke_beads, stroke_line }
+import ./pen { Pen, stroke_beads, stroke_line }
 import ./point { Point }
 import ./sky { darkness, shade_color }
 import ./water { paint_lake, paint_spillway }

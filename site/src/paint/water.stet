@@ -1,9 +1,9 @@
 // Lakes, and where they overflow.
 import browser
-import /site/src/rules/grid { cell_count, columns }
+import /site/src/rules/grid { columns }
 import /site/src/rules/lake { Lake }
 import /site/src/rules/surface { Cell, Height, Surface, meter }
-import ./pen { Pen, add_line, fill_disc, stroke_line }
+import ./pen { Pen, add_line, fill_disc }
 import ./point { Point }
 import ./squares { Square, crossings, part_above_zero }
 

@@ -65,6 +65,12 @@ fn bank(terrain: Terrain, foot: Spot, dx: Int, dy: Int, crest: Height) -> Spot? 
   none
 }
 
+// The sites whose lakes cover none of these houses.
+pub fn sparing(sites: [Site], houses: [Spot]) -> List<Site> {
+  homes = Set.of(houses.map(house => house.cell()))
+  sites.filter(site => not site.lake.bed.any(bed => homes.has(bed.cell)))
+}
+
 // Pairs each site with its best partner downhill, and lists the best value for money first. These
 // are estimates, so a caller has to build one to see if it works.
 pub fn propose(terrain: Terrain, sites: [Site]) -> List<Design> {

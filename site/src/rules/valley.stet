@@ -6,7 +6,7 @@ import ./grid { Spot }
 import ./run { run_days }
 import ./settlement { Settlement, pick_names, settle, town_site, valley_name }
 import ./span { Span }
-import ./survey { Site, find_sites, propose }
+import ./survey { Site, find_sites, propose, sparing }
 import ./terrain { Terrain }
 import ./wall { Millions }
 import ./weather { Weather }
@@ -69,9 +69,7 @@ fn are_apart(places: [Settlement]) -> Bool {
 }
 
 fn find_benchmark(terrain: Terrain, sites: [Site], houses: [Spot]) -> Benchmark? {
-  homes = Set.of(houses.map(house => house.cell()))
-  spared = sites.filter(site => not site.lake.bed.any(bed => homes.has(bed.cell)))
-  for design in propose(terrain, spared) {
+  for design in propose(terrain, sparing(sites, houses)) {
     works = Works(terrain, houses, design)
     :ready(scheme) = works.verdict() else continue
 

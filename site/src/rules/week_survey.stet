@@ -3,7 +3,7 @@
 import ./day { megawatt_hours_until, midnight }
 import ./design { Dam, DamHeight, Design, Line, dam_parts }
 import ./surface { layer_volume }
-import ./survey { find_sites }
+import ./survey { find_sites, sparing }
 import ./valley { Valley }
 import ./wall { Millions }
 import ./works { bore }
@@ -35,9 +35,8 @@ pub fn survey_week(valley: Valley) -> Design? {
 
 // Every pair of sites that spares the houses and might store enough, joined at their deepest.
 fn cheapest_first(valley: Valley) -> List<Design> {
-  homes = Set.of(valley.settlements.flat_map(place => place.houses).map(house => house.cell()))
-  sites = find_sites(valley.terrain, trial_heights)
-    .filter(site => not site.lake.bed.any(bed => homes.has(bed.cell)))
+  houses = valley.settlements.flat_map(place => place.houses)
+  sites = sparing(find_sites(valley.terrain, trial_heights), houses)
 
   daily_needs = megawatt_hours_until(valley.benchmark.peak, midnight)
   least_storage = daily_needs * drop_per_megawatt_hour * least_storage_percent / 100

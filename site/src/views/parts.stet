@@ -1,7 +1,7 @@
 // A card for each part of the design, with its figures and controls.
 import /site/src/game
 import /site/src/hints
-import /site/src/rules/design { Dam, DamHeight, Part, lowest_dam, tallest_dam }
+import /site/src/rules/design { Dam, Part, lowest_dam, tallest_dam }
 import /site/src/rules/spill { spill_of }
 import /site/src/rules/trim { trimmed_height }
 import /site/src/words

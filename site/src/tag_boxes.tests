@@ -1,4 +1,4 @@
-// Where the map's tags are on the screen.
+// Where the map's tags are on the screen, going by the boxes that the browser lays out.
 import test_tabs { BoundingBox, BrowserTab, css }
 import ./layout/room { Area, map_width }
 import ./layout/sizes { key_area, ring_area, scale_area }

@@ -1,5 +1,5 @@
 // These tests look at the window's pixels, so they notice whatever would hide a ring. They need a
-// helper that runs outside the sandbox, so a plain `stet test` leaves them to test/rings_seen.sh.
+// helper that runs outside the sandbox, so a plain `stet test` leaves them to test/ring_pixels.sh.
 import math { tau }
 import test_tabs { BoundingBox, BrowserTab, TestColor, browser_only, css }
 import ./player {
