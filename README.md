@@ -209,9 +209,9 @@ price.** It has no slack, so a meter off either dam brings a blackout. This is o
 all 970 valleys that have such a design.
 
 The surveyor gave up on the week in the other 29. There the week has no budget or hints, and any win
-earns three stars. Nobody has shown that the week can be won in valleys 117, 121, 209, 471, 627 and
-798. A search won the other 23, which are 11, 146, 186, 198, 244, 297, 303, 343, 351, 515, 519, 543,
-548, 585, 651, 710, 737, 750, 791, 803, 838, 931 and 963, and a test plays the win in 931.
+earns three stars. In valleys 117, 121, 209, 471, 627 and 798, nobody has shown that it can be won.
+A search won the other 23, which are 11, 146, 186, 198, 244, 297, 303, 343, 351, 515, 519, 543, 548,
+585, 651, 710, 737, 750, 791, 803, 838, 931 and 963, and a test plays the win in 931.
 
 ## The screen
 
