@@ -41,7 +41,7 @@ test "a winner comes back after Clear and a reload, as one step for Undo" {
   expect total(tab) == "$168M"
 }
 
-// The scheme at some other heights. Two of these win at the same price.
+// untuned_design, at various heights. Two of these win at the same price.
 table Plan      | dam_a: Int | dam_b: Int | cost: Int | wins: Bool {
   too_low       | 51         | 34         | 165       | false
   cheapest      | 51         | 35         | 166       | true
@@ -188,7 +188,7 @@ test "the button moves no slider, and is a step of its own between changes to on
   }
 }
 
-// A save from before designs were kept, with the scheme on the map and a lower best price.
+// A save from before designs were kept, with untuned_design on the map and a lower best price.
 const price_only_save = `{"last_opened":1,"attempts":[[1,{"design":{`
   + `"dam_a":{"line":{"from":{"x":67,"y":25},"to":{"x":71,"y":29}},"height":51},`
   + `"dam_b":{"line":{"from":{"x":57,"y":64},"to":{"x":64,"y":64}},"height":57},`

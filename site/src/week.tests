@@ -167,13 +167,14 @@ test "tabs share a design and its wins, but not the choice of day or week" {
   expect record(second) == record(first) and reading(first)[0] == "Sunday 24:00"
 }
 
-const scheme_json = `{"dam_a":{"line":{"from":{"x":67,"y":25},"to":{"x":71,"y":29}},"height":51},`
-  + `"dam_b":{"line":{"from":{"x":57,"y":64},"to":{"x":64,"y":64}},"height":37},`
-  + `"tunnel":{"from":{"x":70,"y":24},"to":{"x":60,"y":68}}}`
+const day_winner_json =
+  `{"dam_a":{"line":{"from":{"x":67,"y":25},"to":{"x":71,"y":29}},"height":51},`
+    + `"dam_b":{"line":{"from":{"x":57,"y":64},"to":{"x":64,"y":64}},"height":37},`
+    + `"tunnel":{"from":{"x":70,"y":24},"to":{"x":60,"y":68}}}`
 
 // A save from before there were weeks.
 const day_save = `{"last_opened":1,"attempts":[[1,{"design":{},"best_cost":168,"best_design":`
-  + scheme_json
+  + day_winner_json
   + `}]]}`
 
 test "an old save keeps its day, and an old tab that saves over it leaves the week's win alone" {
